@@ -1,0 +1,21 @@
+# Notes
+
+## Open questions
+- **What is a wasted machine hour?** Here it's build time that neither landed a change nor rejected
+  a faulty one. Idle machines aren't counted as waste.
+- **Does a failed change get another try?** Here it doesn't, so one flake rejects a good change that
+  was tested by itself. A team that reruns failed tests should give the flake chance after reruns.
+- **May one build use several machines?** Here a build holds one machine, and runs its stages in
+  turn. So serial testing gains nothing from a second machine.
+- **Are speculative builds discarded at the rejection, or sooner?** Here they go as soon as a build
+  below them fails, which may be sooner, since they could never land after that.
+
+## Rules that always hold
+1. A change lands only after a passing build of exactly the resulting set of changes.
+2. Once a change is rejected, no build that contains it is kept.
+3. Each change that has arrived is landed, rejected or waiting, and only one of those.
+4. Running builds never outnumber machines.
+5. A faulty change never lands.
+6. Nobody is blamed for another's fault: a change is rejected only when a build of just the landed
+   changes and itself has failed.
+7. Every strategy gets the same changes, and the same input gives the same forecast.
