@@ -1,0 +1,44 @@
+// The stages of a build, and how one run through them goes.
+import json { Json }
+import random
+
+pub type Chance = F64 where 0.0 <= it <= 1.0, "must be a chance from 0 to 1"
+
+// The upper limit keeps a stage's time well inside a Duration.
+pub type Minutes = F64 where 0.0 < it <= 1e9, "must be above 0, and at most a billion"
+
+pub data Stage is Json {
+  name: Text = "",  // This is only a label for whoever reads the scenario.
+  minutes: Minutes,
+  spread_minutes: F64 = 0.0,   // A run takes up to this much less, or more.
+  fault_chance: Chance = 0.0,  // that a change has a real fault which this stage catches
+  flake_chance: Chance = 0.0,  // that one run of this stage fails for no reason
+} where 0.0 <= spread_minutes < minutes, "spread_minutes must be at least 0, and below minutes"
+
+// A real fault, given as the position of the first stage that catches it.
+pub type Fault = Size
+
+pub data Run { duration: Duration, passes: Bool }
+
+// Runs the stages in turn, and stops at the end of the first one that fails.
+pub fn run(stages: [Stage], fault: Fault?, take rng: random.Rng) -> Run {
+  claim if result.passes { fault is none }
+
+  var duration = 0s
+  for position, stage in stages {
+    duration += stage.draw_duration(edit rng)
+    if fault == position or rng.chance(stage.flake_chance) {
+      return Run { duration, passes: false }
+    }
+  }
+
+  if fault is not none { panic("a fault belongs to one of the stages") }
+  Run { duration, passes: true }
+}
+
+// This rounds up to the clock's next tick, so that every build takes some time.
+fn Stage.draw_duration(self, edit rng: random.Rng) -> Duration {
+  minutes = @minutes + @spread_minutes * (2.0 * rng.float() - 1.0)
+  micros = (minutes * 60e6).ceil().to_int() else panic("a stage's minutes are in range")
+  micros * 1us
+}
