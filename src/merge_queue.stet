@@ -1,0 +1,137 @@
+// The merge queue, whose rules hold whichever strategy drives it.
+//
+// A change's id is its place in the order of arrival, and changes are decided in that order. Builds
+// form a stack. Each adds the next few waiting changes to a base, which is the landed changes and
+// those of every build below it that hasn't failed. Only the bottom build can decide anything, and
+// by then its base is just what has landed.
+import ./pipeline { Fault, Run }
+import ./workload { Change }
+
+pub type Machines = Int where it >= 1
+pub type State = running | passed | failed
+
+pub data Build {
+  base: ProofOnly<List<Int>>,
+  first: Size,  // It adds the changes first..end.
+  end: Size,
+  fault: Fault?,  // the earliest fault in the base or in the added changes
+  started: Duration,
+  run: Run,
+  state: State = :running,
+}
+
+pub fn Build.is_failed_batch(self) -> Bool { @state is :failed and @end - @first > 1 }
+pub fn Build.finishes(self) -> Duration { @started + @run.duration }
+
+// Every change that the build tests.
+pub spec fn Build.contents(self) -> [Int] { @base + range_list(@first, @end) }
+
+spec fn Build.base_for_next(self) -> [Int] {
+  if @state is :failed { @base } else { @contents() }
+}
+
+spec fn Build.is_stacked_on(self, below: Build) -> Bool {
+  @first == below.end and @base == below.base_for_next() and not below.is_failed_batch()
+}
+
+pub type Queue {
+  pub readonly machines: Machines,
+  pub readonly changes: List<Change> = [],  // all that have arrived
+  pub readonly landed: List<Int> = [],
+  pub readonly rejected: List<Int> = [],
+  pub readonly first_waiting: Size = 0,
+  pub readonly builds: List<Build> = [],  // bottom first
+  pub readonly busy_machines: Size = 0,
+}
+  // Running builds never outnumber machines.
+  claim @builds.count(build => build.state is :running) == @busy_machines <= @machines
+
+  // Each change is landed, rejected or waiting, and only one of those.
+  claim @landed.size + @rejected.size == @first_waiting <= @changes.size
+  claim every id in 0..@first_waiting { @landed.has(id) != @rejected.has(id) }
+  claim every id in @landed { 0 <= id < @first_waiting }
+  claim every id in @rejected { 0 <= id < @first_waiting }
+
+  // Each build adds some waiting changes, and begins where the one below it ends.
+  claim every build in @builds { @first_waiting <= build.first < build.end <= @changes.size }
+  claim if @builds.size > 0 {
+    @builds[0].first == @first_waiting and @builds[0].base == @landed
+  }
+  claim every at in 1..@builds.size { @builds[at].is_stacked_on(@builds[at - 1]) }
+
+pub fn Queue.new(machines: Machines) -> Queue { Queue { machines } }
+
+pub fn Queue.arrive(edit self, change: Change) { @changes.push(change) }
+
+// The oldest waiting change that no build has added.
+pub fn Queue.first_unbuilt(self) -> Size { @builds.last()?.end else @first_waiting }
+
+// A failed batch is going to be split, so anything stacked on it would be thrown away.
+pub fn Queue.can_start(self) -> Bool {
+  is_blocked = @builds.last() is some(top) and top.is_failed_batch()
+  @busy_machines < @machines and @first_unbuilt() < @changes.size and not is_blocked
+}
+
+// The earliest fault that the next build would contain, if it added the changes up to `end`.
+pub fn Queue.next_fault(self, end: Size) -> Fault? {
+  require end <= @changes.size
+
+  var earliest = @builds.last_where(build => build.state is not :failed)?.fault
+  for id in @first_unbuilt()..end {
+    if @changes[id].fault is some(fault) { earliest = min(fault, earliest else fault) }
+  }
+
+  earliest
+}
+
+// Stacks a build that adds the unbuilt changes up to `end`. `run` is how it's going to go.
+pub fn Queue.start(edit self, end: Size, now: Duration, run: Run) {
+  require @can_start(), @first_unbuilt() < end <= @changes.size
+
+  spec base = if @builds.last() is some(top) { top.base_for_next() } else { @landed }
+  fault = @next_fault(end)
+  @builds.push(Build {
+    base: proof_only(base),
+    first: @first_unbuilt(),
+    end,
+    fault,
+    started: now,
+    run,
+  })
+
+  @busy_machines += 1
+}
+
+// Ends a running build. If it failed, every build above it contains its changes and can never
+// land, so those are discarded and returned.
+pub fn Queue.finish(edit self, position: Size) -> List<Build> {
+  require position < @builds.size, @builds[position].state is :running
+
+  @busy_machines -= 1
+  if @builds[position].run.passes {
+    @builds[position].state = :passed
+    return []
+  }
+
+  @builds[position].state = :failed
+  discarded = @builds.split_off(position + 1)
+  @busy_machines -= discarded.count(build => build.state is :running)
+  discarded
+}
+
+// If the bottom build has finished, acts on its result and returns it. A failed batch doesn't say
+// which change is to blame, so its changes go on waiting.
+pub fn Queue.settle(edit self) -> Build? {
+  if @builds.is_empty() or @builds[0].state is :running { return none }
+
+  build = @builds.remove(0)
+  if build.state is :passed {
+    for id in build.first..build.end { @landed.push(id) }
+    @first_waiting = build.end
+  } else if not build.is_failed_batch() {
+    @rejected.push(build.first)
+    @first_waiting = build.end
+  }
+
+  build
+}

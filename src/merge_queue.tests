@@ -1,0 +1,73 @@
+const passing = Run { duration: 10m, passes: true }
+const failing = Run { duration: 10m, passes: false }
+
+fn queue_of(faults: [Fault?], machines: Machines) -> Queue {
+  var queue = Queue(machines)
+  for fault in faults { queue.arrive(Change { arrived: 0s, fault }) }
+  queue
+}
+
+// One running build for each of as many good changes.
+fn stack_of(runs: [Run]) -> Queue {
+  var queue = queue_of(List<Fault?>.filled(runs.size, none), runs.size)
+  for id, run in runs { queue.start(id + 1, 0s, run) }
+  queue
+}
+
+fn Queue.settle_all(edit self) {
+  while @settle() is not none {}
+}
+
+test "a passing batch lands all its changes" {
+  var queue = queue_of([none, none, none], 1)
+  queue.start(2, 0s, passing)
+  expect not queue.can_start() and queue.settle() is none
+  expect queue.finish(0).is_empty()
+  queue.settle_all()
+  expect queue.landed == [0, 1] and queue.first_waiting == 2 and queue.can_start()
+}
+
+test "a failed batch rejects nobody, and nothing is stacked on it" {
+  var queue = queue_of([none, 0, none], 2)
+  queue.start(2, 0s, failing)
+  _ = queue.finish(0)
+  expect not queue.can_start()
+  queue.settle_all()
+  expect queue.landed == [] and queue.rejected == [] and queue.first_unbuilt() == 0
+}
+
+test "a build that passes early waits for those below it" {
+  var queue = stack_of([passing, passing])
+  _ = queue.finish(1)
+  expect queue.settle() is none and queue.busy_machines == 1
+  _ = queue.finish(0)
+  queue.settle_all()
+  expect queue.landed == [0, 1]
+}
+
+test "a rejected change's builds are discarded, even one that passed" {
+  var queue = stack_of([failing, passing, passing])
+  _ = queue.finish(1)
+  expect queue.finish(0).map(build => build.state) == [:passed, :running]
+  queue.settle_all()
+  expect queue.landed == [] and queue.rejected == [0]
+  expect queue.builds.is_empty() and queue.busy_machines == 0
+}
+
+test "a change that failed on top of a rejected one isn't blamed" {
+  var queue = stack_of([failing, failing])
+  _ = queue.finish(1)
+  expect queue.settle() is none
+  _ = queue.finish(0)
+  queue.settle_all()
+  expect queue.rejected == [0] and queue.first_unbuilt() == 1
+}
+
+test "a build has the faults below it, except those of a change that has failed" {
+  var queue = queue_of([2, 1, none, 0], 3)
+  queue.start(1, 0s, failing)
+  queue.start(2, 0s, failing)
+  expect queue.next_fault(3) == 1 and queue.next_fault(4) == 0
+  _ = queue.finish(1)
+  expect queue.next_fault(3) == 2
+}
