@@ -20,11 +20,12 @@ pub type Fault = Size
 
 pub data Run { duration: Duration, passes: Bool }
 
-// Runs the stages in turn, and stops at the end of the first one that fails.
-pub fn run(stages: [Stage], fault: Fault?, take rng: random.Rng) -> Run {
+// Runs the stages in turn, and stops at the end of the first one that fails. `luck` and `attempt`
+// decide the flakes and durations, which are new for each attempt.
+pub fn run(stages: [Stage], fault: Fault?, luck: u64, attempt: Int = 0) -> Run {
   claim if result.passes { fault is none }
 
-  var duration = 0s
+  var rng = random.stream(luck, attempt), duration = 0s
   for position, stage in stages {
     duration += stage.draw_duration(edit rng)
     if fault == position or rng.chance(stage.flake_chance) {

@@ -5,19 +5,19 @@ const steady: List<Stage> = [
 ]
 
 fn many_runs(stages: [Stage]) -> List<Run> {
-  List.filled_by(10_000, index => run(stages, none, random.stream(1, index)))
+  List.filled_by(10_000, index => run(stages, none, 1, index))
 }
 
-test "a build stops at the stage that catches its fault" (seed: u64) {
-  expect run(steady, none, random.new(seed)) == Run { duration: 750s, passes: true }
-  expect run(steady, 0, random.new(seed)) == Run { duration: 2m, passes: false }
-  expect run(steady, 1, random.new(seed)) == Run { duration: 12m, passes: false }
-  expect run(steady, 2, random.new(seed)) == Run { duration: 750s, passes: false }
+test "a build stops at the stage that catches its fault" (luck: u64) {
+  expect run(steady, none, luck) == Run { duration: 750s, passes: true }
+  expect run(steady, 0, luck) == Run { duration: 2m, passes: false }
+  expect run(steady, 1, luck) == Run { duration: 12m, passes: false }
+  expect run(steady, 2, luck) == Run { duration: 750s, passes: false }
 }
 
-test "a flake stops a build before a later stage finds its fault" (seed: u64) {
+test "a flake stops a build before a later stage finds its fault" (luck: u64) {
   stages = [Stage { minutes: 2.0, flake_chance: 1.0 }, Stage { minutes: 10.0 }]
-  expect run(stages, 1, random.new(seed)) == Run { duration: 2m, passes: false }
+  expect run(stages, 1, luck) == Run { duration: 2m, passes: false }
 }
 
 test "each stage flakes at its own rate" {
@@ -40,5 +40,5 @@ test "durations fill the spread evenly" {
 }
 
 test "the shortest stage still takes time" {
-  expect run([Stage { minutes: 1e-300 }], none, random.new(1)).duration == 1us
+  expect run([Stage { minutes: 1e-300 }], none, 1).duration == 1us
 }
