@@ -59,6 +59,48 @@ pub type Queue {
   }
   claim every at in 1..@builds.size { @builds[at].is_stacked_on(@builds[at - 1]) }
 
+  // No build contains a rejected change.
+  claim every build in @builds {
+    every id in build.contents() { not @rejected.has(id) }
+  }
+
+  // A build ends as its run says, and can't pass if it adds a faulty change. So none of those
+  // lands.
+  claim every build in @builds {
+    build.state is :running or (build.state is :passed) == build.run.passes
+  }
+  claim every build in @builds {
+    if build.run.passes { are_good(@changes, build.first, build.end) }
+  }
+  claim every id in @landed { @changes[id].fault is none }
+
+  claim every method { lands_only_what_passed(old self, self) }
+  claim every method { rejects_only_what_failed_alone(old self, self) }
+
+pub spec fn are_good(changes: [Change], first: Int, end: Int) -> Bool {
+  every id in 0..changes.size {
+    if first <= id < end { changes[id].fault is none }
+  }
+}
+
+// Changes land only after a passing build of exactly the resulting set.
+spec fn lands_only_what_passed(before: Queue, after: Queue) -> Bool {
+  after.landed == before.landed
+    or (before.builds.first() is some(build)
+      and build.state is :passed
+      and build.contents() == after.landed)
+}
+
+// A change is rejected only after a failing build of just the landed changes and itself.
+spec fn rejects_only_what_failed_alone(before: Queue, after: Queue) -> Bool {
+  id = before.first_waiting
+  after.rejected == before.rejected
+    or (after.rejected == before.rejected + [id]
+      and before.builds.first() is some(build)
+      and build.state is :failed
+      and build.contents() == before.landed + [id])
+}
+
 pub fn Queue.new(machines: Machines) -> Queue { Queue { machines } }
 
 pub fn Queue.arrive(edit self, change: Change) { @changes.push(change) }
@@ -75,6 +117,7 @@ pub fn Queue.can_start(self) -> Bool {
 // The earliest fault that the next build would contain, if it added the changes up to `end`.
 pub fn Queue.next_fault(self, end: Size) -> Fault? {
   require end <= @changes.size
+  claim if result is none { are_good(@changes, @first_unbuilt(), end) }
 
   var earliest = @builds.last_where(build => build.state is not :failed)?.fault
   for id in @first_unbuilt()..end {
@@ -87,6 +130,7 @@ pub fn Queue.next_fault(self, end: Size) -> Fault? {
 // Stacks a build that adds the unbuilt changes up to `end`. `run` is how it's going to go.
 pub fn Queue.start(edit self, end: Size, now: Duration, run: Run) {
   require @can_start(), @first_unbuilt() < end <= @changes.size
+  proved require if run.passes { are_good(@changes, @first_unbuilt(), end) }
 
   spec base = if @builds.last() is some(top) { top.base_for_next() } else { @landed }
   fault = @next_fault(end)
@@ -122,6 +166,13 @@ pub fn Queue.finish(edit self, position: Size) -> List<Build> {
 // If the bottom build has finished, acts on its result and returns it. A failed batch doesn't say
 // which change is to blame, so its changes go on waiting.
 pub fn Queue.settle(edit self) -> Build? {
+  // A finished bottom build is always acted on.
+  claim (result is not none) == (old @builds.size > 0 and old @builds[0].state is not :running)
+  claim if result is some(build) and build.state is :passed { @landed == build.contents() }
+  claim if result is some(build) and build.state is :failed and build.end == build.first + 1 {
+    @rejected.has(build.first)
+  }
+
   if @builds.is_empty() or @builds[0].state is :running { return none }
 
   build = @builds.remove(0)
