@@ -1,0 +1,104 @@
+// Plays changes through a queue, by jumping from each arrival or end of a build to the next.
+import ./merge_queue { Build, Machines, Queue }
+import ./pipeline { Stage }
+import ./strategy { Strategy }
+import ./workload { Change }
+
+// All that's the same for every strategy. The changes are in their order of arrival.
+pub data World { changes: List<Change>, stages: List<Stage>, ends: Duration }
+
+pub data Forecast {
+  times_to_land: List<Duration>,  // one for each landed change
+  landed: Int,
+  rightly_rejected: Int,
+  wrongly_rejected: Int,
+  waiting: Int,
+  oldest_wait: Duration?,  // of the changes that are still waiting
+}
+
+type Simulation {
+  queue: Queue,
+  strategy: Strategy,
+  now: Duration = 0s,
+  attempts: List<Int> = [],  // for each change, how many builds have had it as their last
+  times_to_land: List<Duration> = [],
+}
+
+pub fn play(world: World, strategy: Strategy, machines: Machines) -> Forecast {
+  var simulation = Simulation { queue: Queue(machines), strategy }
+  while simulation.next_event(world) is some(time) and time <= world.ends {
+    simulation.now = time
+    simulation.admit_arrivals(world)
+    simulation.finish_builds()
+    simulation.settle_builds()
+    simulation.start_builds(world)
+  }
+
+  simulation.now = world.ends
+  simulation.forecast()
+}
+
+fn Simulation.next_event(self, world: World) -> Duration? {
+  var earliest = world.changes.get(@queue.changes.size)?.arrived
+  for build in @queue.builds {
+    if build.state is :running {
+      earliest = min(build.finishes(), earliest else build.finishes())
+    }
+  }
+
+  earliest
+}
+
+fn Simulation.admit_arrivals(edit self, world: World) {
+  while world.changes.get(@queue.changes.size) is some(change) and change.arrived <= @now {
+    @queue.arrive(change)
+    @attempts.push(0)
+  }
+}
+
+// This goes from the bottom up, and a failure cuts the stack short as it goes.
+fn Simulation.finish_builds(edit self) {
+  var position = 0
+  while @queue.builds.get(position) is some(build) {
+    if build.state is :running and build.finishes() <= @now { _ = @queue.finish(position) }
+    position += 1
+  }
+}
+
+fn Simulation.settle_builds(edit self) {
+  while @queue.settle() is some(build) {
+    if build.state is :passed {
+      for change in @queue.changes[build.first..build.end] {
+        @times_to_land.push(@now - change.arrived)
+      }
+    }
+  }
+}
+
+fn Simulation.start_builds(edit self, world: World) {
+  while @strategy.next_end(@queue) is some(end) {
+    // Luck goes with the change, so that strategies meet the same flakes where they can.
+    last = end - 1
+    luck = @queue.changes[last].luck
+    run = pipeline.run(world.stages, @queue.next_fault(end), luck, @attempts[last])
+    @attempts[last] += 1
+    @queue.start(end, @now, run)
+  }
+}
+
+fn Simulation.forecast(self) -> Forecast {
+  // The forecast counts every change once.
+  claim result.landed + result.rightly_rejected + result.wrongly_rejected + result.waiting
+    == @queue.changes.size
+
+  changes = @queue.changes
+  wrongly_rejected = @queue.rejected.count(id => changes[id].fault is none)
+  Forecast {
+    times_to_land: @times_to_land,
+    landed: @queue.landed.size,
+    rightly_rejected: @queue.rejected.size - wrongly_rejected,
+    wrongly_rejected,
+    waiting: changes.size - @queue.first_waiting,
+    oldest_wait: changes.get(@queue.first_waiting).map(change => @now - change.arrived),
+  }
+}

@@ -1,0 +1,47 @@
+import ./pipeline { Fault }
+
+// A whole build takes 10 minutes, and one that fails its first stage takes 4.
+const two_stages: List<Stage> = [Stage { minutes: 4.0 }, Stage { minutes: 6.0 }]
+
+fn world_of(changes: [(Duration, Fault?)], ends: Duration = 24h) -> World {
+  World {
+    changes: changes.map(((arrived, fault)) => Change { arrived, fault }),
+    stages: two_stages,
+    ends,
+  }
+}
+
+test "serial testing builds one change at a time, however many machines there are" {
+  world = world_of([(0m, none), (1m, 0), (2m, none), (60m, none)])
+  forecast = play(world, :serial, each(1, 5))
+  expect forecast.times_to_land == [10m, 22m, 10m]
+  expect forecast.rightly_rejected == 1 and forecast.wrongly_rejected == 0
+}
+
+test "speculative builds overlap as far as the machines allow" {
+  world = world_of([(0m, none), (1m, none), (2m, none)])
+  expect play(world, :speculative, 2).times_to_land == [10m, 10m, 18m]
+  expect play(world, :speculative, 3).times_to_land == [10m, 10m, 10m]
+}
+
+test "a build starts again as soon as one below it fails" {
+  // The second change fails at 5m, though it isn't rejected until the first lands at 10m.
+  forecast = play(world_of([(0m, none), (1m, 0), (2m, none)]), :speculative, 3)
+  expect forecast.times_to_land == [10m, 13m]
+  expect forecast.rightly_rejected == 1 and forecast.wrongly_rejected == 0
+}
+
+test "a flake rejects a good change" {
+  world = World {
+    ..world_of([(0m, none), (0m, 0)]),
+    stages: [Stage { minutes: 1.0, flake_chance: 1.0 }],
+  }
+
+  forecast = play(world, each(Strategy.serial, :speculative), 2)
+  expect forecast.landed == 0 and forecast.rightly_rejected == 1 and forecast.wrongly_rejected == 1
+}
+
+test "changes that are undecided at the end are waiting" {
+  forecast = play(world_of([(0m, none), (1m, none), (2m, none), (3m, 0)], 20m), :serial, 1)
+  expect forecast.landed == 2 and forecast.waiting == 2 and forecast.oldest_wait == 18m
+}
