@@ -1,7 +1,7 @@
 // Plays changes through a queue, by jumping from each arrival or end of a build to the next.
 import ./merge_queue { Build, Machines, Queue }
 import ./pipeline { Stage }
-import ./strategy { Strategy }
+import ./strategy { Planner, Strategy }
 import ./workload { Change }
 
 // All that's the same for every strategy. The changes are in their order of arrival.
@@ -18,14 +18,14 @@ pub data Forecast {
 
 type Simulation {
   queue: Queue,
-  strategy: Strategy,
+  planner: Planner,
   now: Duration = 0s,
   attempts: List<Int> = [],  // for each change, how many builds have had it as their last
   times_to_land: List<Duration> = [],
 }
 
 pub fn play(world: World, strategy: Strategy, machines: Machines) -> Forecast {
-  var simulation = Simulation { queue: Queue(machines), strategy }
+  var simulation = Simulation { queue: Queue(machines), planner: Planner(strategy) }
   while simulation.next_event(world) is some(time) and time <= world.ends {
     simulation.now = time
     simulation.admit_arrivals(world)
@@ -67,6 +67,7 @@ fn Simulation.finish_builds(edit self) {
 
 fn Simulation.settle_builds(edit self) {
   while @queue.settle() is some(build) {
+    @planner.observe(build)
     if build.state is :passed {
       for change in @queue.changes[build.first..build.end] {
         @times_to_land.push(@now - change.arrived)
@@ -76,7 +77,7 @@ fn Simulation.settle_builds(edit self) {
 }
 
 fn Simulation.start_builds(edit self, world: World) {
-  while @strategy.next_end(@queue) is some(end) {
+  while @planner.next_end(@queue) is some(end) {
     // Luck goes with the change, so that strategies meet the same flakes where they can.
     last = end - 1
     luck = @queue.changes[last].luck

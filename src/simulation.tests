@@ -45,3 +45,23 @@ test "changes that are undecided at the end are waiting" {
   forecast = play(world_of([(0m, none), (1m, none), (2m, none), (3m, 0)], 20m), :serial, 1)
   expect forecast.landed == 2 and forecast.waiting == 2 and forecast.oldest_wait == 18m
 }
+
+test "a batch takes what's waiting, up to its size, and doesn't wait to fill" {
+  world = world_of([(0m, none), (1m, none), (2m, none), (3m, none)])
+  expect play(world, :batched(2), each(1, 5)).times_to_land == [10m, 19m, 18m, 27m]
+}
+
+test "a failed batch is halved until its fault is alone" {
+  // ABCD fails at 4m and AB at 8m. A lands at 18m, B is rejected at 22m, and CD lands at 32m.
+  // Only then does E get its turn.
+  world = world_of([(0m, none), (0m, 0), (0m, none), (0m, none), (1m, none)])
+  forecast = play(world, :batched(8), 1)
+  expect forecast.times_to_land == [18m, 32m, 32m, 41m]
+  expect forecast.rightly_rejected == 1 and forecast.wrongly_rejected == 0
+}
+
+test "spare machines build the parts of a split batch side by side" {
+  // A, B and CD all start at 8m. B fails at 12m, and CD starts again without it.
+  world = world_of([(0m, none), (0m, 0), (0m, none), (0m, none)])
+  expect play(world, :batched(8), 3).times_to_land == [18m, 22m, 22m]
+}
