@@ -1,7 +1,8 @@
 // Plays changes through a queue, by jumping from each arrival or end of a build to the next.
-import ./merge_queue { Build, Machines, Queue }
+import ./merge_queue { Machines, Queue }
 import ./pipeline { Stage }
 import ./strategy { Planner, Strategy }
+import ./usage { Usage, fate_of_settled }
 import ./workload { Change }
 
 // All that's the same for every strategy. The changes are in their order of arrival.
@@ -14,6 +15,7 @@ pub data Forecast {
   wrongly_rejected: Int,
   waiting: Int,
   oldest_wait: Duration?,  // of the changes that are still waiting
+  usage: Usage,
 }
 
 type Simulation {
@@ -22,6 +24,7 @@ type Simulation {
   now: Duration = 0s,
   attempts: List<Int> = [],  // for each change, how many builds have had it as their last
   times_to_land: List<Duration> = [],
+  usage: Usage = Usage(),
 }
 
 pub fn play(world: World, strategy: Strategy, machines: Machines) -> Forecast {
@@ -35,6 +38,7 @@ pub fn play(world: World, strategy: Strategy, machines: Machines) -> Forecast {
   }
 
   simulation.now = world.ends
+  for build in simulation.queue.builds { simulation.usage.charge(:unsettled, build, world.ends) }
   simulation.forecast()
 }
 
@@ -60,7 +64,10 @@ fn Simulation.admit_arrivals(edit self, world: World) {
 fn Simulation.finish_builds(edit self) {
   var position = 0
   while @queue.builds.get(position) is some(build) {
-    if build.state is :running and build.finishes() <= @now { _ = @queue.finish(position) }
+    if build.state is :running and build.finishes() <= @now {
+      for discarded in @queue.finish(position) { @usage.charge(:canceled, discarded, @now) }
+    }
+
     position += 1
   }
 }
@@ -68,6 +75,7 @@ fn Simulation.finish_builds(edit self) {
 fn Simulation.settle_builds(edit self) {
   while @queue.settle() is some(build) {
     @planner.observe(build)
+    @usage.charge(fate_of_settled(build), build, @now)
     if build.state is :passed {
       for change in @queue.changes[build.first..build.end] {
         @times_to_land.push(@now - change.arrived)
@@ -101,5 +109,6 @@ fn Simulation.forecast(self) -> Forecast {
     wrongly_rejected,
     waiting: changes.size - @queue.first_waiting,
     oldest_wait: changes.get(@queue.first_waiting).map(change => @now - change.arrived),
+    usage: @usage,
   }
 }

@@ -1,4 +1,5 @@
 import ./pipeline { Fault }
+import ./usage { Fate }
 
 // A whole build takes 10 minutes, and one that fails its first stage takes 4.
 const two_stages: List<Stage> = [Stage { minutes: 4.0 }, Stage { minutes: 6.0 }]
@@ -64,4 +65,30 @@ test "spare machines build the parts of a split batch side by side" {
   // A, B and CD all start at 8m. B fails at 12m, and CD starts again without it.
   world = world_of([(0m, none), (0m, 0), (0m, none), (0m, none)])
   expect play(world, :batched(8), 3).times_to_land == [18m, 22m, 22m]
+}
+
+fn builds_and_minutes(spent: Usage, fate: Fate) -> (Int, F64) {
+  (spent.builds(fate), (spent.hours(fate) * 60.0).round())
+}
+
+test "finding a fault isn't waste, but the build that it cancels is" {
+  spent = play(world_of([(0m, 0), (1m, none)]), :speculative, 2).usage
+  expect builds_and_minutes(spent, :caught) == (1, 4.0)
+  expect builds_and_minutes(spent, :canceled) == (1, 3.0)
+  expect builds_and_minutes(spent, :landed) == (1, 10.0)
+  expect spent.total_builds() == 3 and spent.wasted_hours() == 0.05
+}
+
+test "a failed batch and a wrong rejection are waste" {
+  stages: List<Stage> = [Stage { minutes: 30.0, flake_chance: 1.0 }]
+  spent = play(World { ..world_of([(0m, none), (0m, none)]), stages }, :batched(2), 1).usage
+  expect builds_and_minutes(spent, :split) == (1, 30.0)
+  expect builds_and_minutes(spent, :flaked) == (2, 60.0)
+  expect spent.wasted_hours() == 1.5
+}
+
+test "a build that's running at the end is charged for its time so far" {
+  spent = play(world_of([(0m, none)], 6m), :serial, 1).usage
+  expect builds_and_minutes(spent, :unsettled) == (1, 6.0)
+  expect spent.total_hours() == 0.1 and spent.wasted_hours() == 0.0
 }
