@@ -1,0 +1,34 @@
+const smallest = `{"arrivals": [{"per_hour": 2}], "stages": [{"minutes": 9}], "machines": [3, 5]}`
+
+// Where the scenario is refused after this edit.
+fn refused_at(from: Str, to: Str) -> Text? {
+  _ = parse(smallest.replace(from, to)) catch e { return e.path }
+  none
+}
+
+expect refused_at("2", "0") is none
+expect refused_at("2", "-1") == "arrivals[0].per_hour"
+expect refused_at("2", `"Infinity"`) == "arrivals[0].per_hour"
+expect refused_at("2", `2, "hours": 0`) == "arrivals[0].hours"
+expect refused_at(`{"per_hour": 2}`, "") == "arrivals"
+expect refused_at("9", "0") == "stages[0].minutes"
+expect refused_at("9", `9, "spread_minutes": 9`) == "stages[0]"
+expect refused_at("9", `9, "spread_minutes": -1`) == "stages[0]"
+expect refused_at("9", `9, "fault_chance": 5`) == "stages[0].fault_chance"
+expect refused_at("9", `9, "flake_chance": -0.1`) == "stages[0].flake_chance"
+expect refused_at("9", `9, "flaky_chance": 0.1`) == "stages[0].flaky_chance"
+expect refused_at(`{"minutes": 9}`, "") == "stages"
+expect refused_at("5", "0") == "machines[1]"
+expect refused_at("3, 5", "") == "machines"
+
+expect parse(smallest.replace("2", "1e300")).invent_world(1, 1) fails TooManyChanges {}
+
+test "each strategy is played on each machine count, with all the changes" (seed: Int) {
+  team = parse(smallest)
+  world = team.invent_world(2, seed)
+  rows = compare(world, team.machines, 4)
+  expect rows.map(row => row.strategy)
+    == [:serial, :batched(4), :batched(4), :speculative, :speculative]
+  expect rows.map(row => row.machines) == [1, 3, 5, 3, 5]
+  expect rows.all(row => row.forecast.landed + row.forecast.waiting == world.changes.size)
+}
