@@ -1,0 +1,198 @@
+// Compares the simulation with a slow model, in which each build lists all that it contains, and
+// which checks the brief's rules as it goes. The model calls none of the program's functions.
+import random
+import ./pipeline { Stage }
+import ./simulation { World }
+import ./strategy { Strategy }
+import ./usage { Fate }
+import ./workload { Change }
+
+type Job { group: List<Int>, contents: Set<Int>, started: Duration, ends: Duration, passes: Bool }
+
+type Model {
+  world: World,
+  strategy: Strategy,
+  machines: Int,
+  now: Duration = 0s,
+  waiting: List<Int> = [],
+  landed: List<Int> = [],
+  rejected: List<Int> = [],
+  groups: List<List<Int>> = [],  // the waiting changes, as they're to be tested
+  jobs: List<Job> = [],
+  last_changes: List<Int> = [],  // of every job that was ever started
+  times_to_land: List<Duration> = [],
+  spent: List<(Fate, Duration)> = [],
+}
+
+fn Model.play(edit self) {
+  loop {
+    for id, change in @world.changes {
+      if change.arrived == @now { @waiting.push(id) }
+    }
+
+    @cancel_jobs()
+    while @jobs.size > 0 and @jobs[0].ends <= @now { @decide(@jobs.remove(0)) }
+    @form_groups()
+    @start_jobs()
+    if @now == @world.ends { break }
+
+    times = @world.changes.map(change => change.arrived) + @jobs.map(job => job.ends)
+    @now = times.filter(time => @now < time < @world.ends).min() else @world.ends
+  }
+
+  while @jobs.pop() is some(job) { @charge(:unsettled, job) }
+}
+
+fn Model.has_failed(self, job: Job) -> Bool { job.ends <= @now and not job.passes }
+fn Model.is_good(self, id: Int) -> Bool { @world.changes[id].fault is none }
+
+fn Model.charge(edit self, fate: Fate, job: Job) {
+  @spent.push((fate, min(job.ends, @now) - job.started))
+}
+
+fn Model.cancel_jobs(edit self) {
+  var suspects = Set<Int>()
+  for job in replace(edit @jobs, []) {
+    if job.contents.has_any(suspects) {
+      @charge(:canceled, job)
+    } else {
+      if @has_failed(job) { suspects.extend(job.group) }
+      @jobs.push(job)
+    }
+  }
+}
+
+fn Model.decide(edit self, job: Job) {
+  group = @groups.remove(0)
+  expect job.contents == Set.of(@landed + group)
+  if job.passes {
+    @charge(:landed, job)
+    @landed.extend(group)
+    for id in group { @times_to_land.push(@now - @world.changes[id].arrived) }
+  } else if group is [id] {
+    expect @jobs.all(other => not other.contents.has(id))
+    @charge(if @is_good(id) { :flaked } else { :caught }, job)
+    @rejected.push(id)
+  } else {
+    @charge(:split, job)
+    @groups.insert(0, group[group.size / 2..])
+    @groups.insert(0, group[..group.size / 2])
+  }
+
+  @waiting = @waiting.filter(id => not @landed.has(id) and not @rejected.has(id))
+}
+
+fn Model.form_groups(edit self) {
+  if @waiting.is_empty() { return }
+
+  match @strategy {
+    :serial => @groups = [[@waiting[0]]]
+    :batched(size) => if @groups.is_empty() { @groups.push(@waiting.first_items(size)) }
+    :speculative => @groups = @waiting.map(id => List.filled(1, id))
+  }
+}
+
+fn Model.start_jobs(edit self) {
+  while @jobs.size < @groups.size and @jobs.count(job => job.ends > @now) < @machines {
+    if @jobs.any(job => @has_failed(job) and job.group.size > 1) { return }
+
+    group = @groups[@jobs.size]
+    ahead = @jobs.filter(job => not @has_failed(job)).flat_map(job => job.group)
+    @jobs.push(@new_job(group, Set.of(@landed + ahead + group)))
+    @last_changes.push(group[group.size - 1])
+  }
+}
+
+// This has to draw its random numbers in the same order as the program does.
+fn Model.new_job(self, group: [Int], take contents: Set<Int>) -> Job {
+  last = group[group.size - 1]
+  var rng = random.stream(@world.changes[last].luck, @last_changes.count(id => id == last))
+  var job = Job { group, contents, started: @now, ends: @now, passes: true }
+  for position, stage in @world.stages {
+    minutes = stage.minutes + stage.spread_minutes * (2.0 * rng.float() - 1.0)
+    job.ends += ((minutes * 60e6).ceil().to_int() else panic("stages are short")) * 1us
+    is_broken = job.contents.any(id => @world.changes[id].fault == position)
+    if is_broken or rng.chance(stage.flake_chance) { return Job { ..job, passes: false } }
+  }
+
+  job
+}
+
+type Few = Int where 1 <= it <= 6
+
+// Changes arrive on whole minutes, so without a spread, events often tie.
+fn small_world(seed: Int, pace: Few, is_flaky: Bool, has_spread: Bool) -> World {
+  var rng = random.new(seed), changes = List<Change>(), arrived = 0s
+  for _ in 0..30 {
+    arrived += rng.below(pace + 1) * 1m
+    fault: Size? = if rng.chance(0.15) { rng.below(3) } else { none }
+    changes.push(Change { arrived, fault, luck: rng.next() })
+  }
+
+  stages = [1.0, 2.0, 4.0].map(minutes => Stage {
+    minutes,
+    spread_minutes: if has_spread { minutes * 0.9 } else { 0.0 },
+    flake_chance: if is_flaky { 0.1 } else { 0.0 },
+  })
+
+  World { changes, stages, ends: arrived + rng.below(120) * 1m }
+}
+
+test "the simulation matches the model" (
+  seed: Int,
+  pace: Few,
+  is_flaky: Bool,
+  has_spread: Bool,
+  machines: Few,
+  batch_size: Few,
+) {
+  world = small_world(seed, pace, is_flaky, has_spread)
+  for chosen in [Strategy.serial, :batched(batch_size), :speculative] {
+    var model = Model { world, strategy: chosen, machines }
+    model.play()
+
+    forecast = simulation.play(world, chosen, machines)
+    expect forecast.times_to_land == model.times_to_land
+    expect forecast.landed == model.landed.size and forecast.waiting == model.waiting.size
+    expect forecast.wrongly_rejected == model.rejected.count(id => model.is_good(id))
+    expect forecast.rightly_rejected == model.rejected.count(id => not model.is_good(id))
+    expect forecast.oldest_wait
+      == model.waiting.map(id => world.ends - world.changes[id].arrived).max()
+    for fate in Fate.all {
+      micros = model.spent.filter(entry => entry.0 == fate).map(entry => entry.1.micros())
+      expect forecast.usage.builds(fate) == micros.size
+      expect forecast.usage.hours(fate) == F64(micros.sum()) / 3600e6
+    }
+  }
+}
+
+test "without flakes, no good change is rejected" (
+  seed: Int,
+  pace: Few,
+  has_spread: Bool,
+  chosen: Strategy,
+  machines: Few,
+) {
+  expect simulation.play(
+    small_world(seed, pace, false, has_spread),
+    chosen,
+    machines,
+  ).wrongly_rejected == 0
+}
+
+test "batches of one, and speculation on one machine, are serial testing" (seed: Int, pace: Few) {
+  world = small_world(seed, pace, true, true)
+  serial = simulation.play(world, :serial, 1)
+  expect simulation.play(world, :batched(1), 4) == serial
+  expect simulation.play(world, :speculative, 1) == serial
+}
+
+test "serial testing waits as long as queueing theory says" {
+  stages: List<Stage> = [Stage { minutes: 10.0 }]
+  changes = workload.invent([workload.Period { per_hour: 3.0 }], stages, 1000, 1)
+  times = simulation.play(World { changes, stages, ends: 1000 * 24h }, :serial, 1).times_to_land
+
+  // An M/D/1 queue that's busy half the time adds half a build's time, on average.
+  mean_minutes = times.sum(time => time.float_seconds()) / 60.0 / F64(times.size)
+  expect (mean_minutes - 15.0).abs() < 0.3
+}
