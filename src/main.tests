@@ -1,7 +1,8 @@
 // These tests run the real main on a simulated machine.
 import server/scenarios { CommandResult, run_command, start_command }
 
-const team = `{"arrivals": [{"per_hour": 2}], "stages": [{"minutes": 20, "flake_chance": 0.1}], "machines": [3]}`
+const team = `{"arrivals": [{"per_hour": 2}], "machines": [3], `
+  + `"stages": [{"minutes": 20, "flake_chance": 0.1}]}`
 
 fn with_tool(scene: fn()) {
   scenarios.run(main, autostart: false, files: [("team.json", team)], scene)

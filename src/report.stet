@@ -8,7 +8,13 @@ pub data Row { strategy: Strategy, machines: Int, forecast: Forecast }
 type Percent = Int where 1 <= it <= 100
 
 pub fn render(world: World, rows: [Row]) -> Text {
-  [summary(world), time_table(rows), outcome_table(rows), machine_table(rows)].join("\n")
+  sections = [
+    summary(world),
+    titled_table("Time to land", time_headings, rows, time_cells),
+    titled_table("Changes", change_headings, rows, change_cells),
+    titled_table("Builds and machine hours", machine_headings, rows, machine_cells),
+  ]
+  sections.join("\n")
 }
 
 fn summary(world: World) -> Text {
@@ -18,61 +24,47 @@ fn summary(world: World) -> Text {
   "{changes} in {days}, {faulty.with_commas()} with a real fault\n"
 }
 
-fn time_table(rows: [Row]) -> Text {
-  titled_table(
-    "Time to land",
-    ["p50", "p90", "p99", "max", "oldest still waiting"],
-    rows,
-    forecast => {
-      times = forecast.times_to_land.sorted()
-      [
-        percentile(times, 50),
-        percentile(times, 90),
-        percentile(times, 99),
-        times.last(),
-        forecast.oldest_wait,
-      ].map(time => time.map(duration_text) else "-")
-    },
-  )
+const time_headings: List<Text> = ["p50", "p90", "p99", "max", "oldest still waiting"]
+
+fn time_cells(forecast: Forecast) -> List<Text> {
+  times = forecast.times_to_land.sorted()
+  var cells = [50, 90, 99, 100].map(percent => percentile(times, percent))
+  cells.push(forecast.oldest_wait)
+  cells.map(time => time.map(duration_text) else "-")
 }
 
-fn outcome_table(rows: [Row]) -> Text {
-  titled_table(
-    "Changes",
-    ["landed", "rightly rejected", "wrongly rejected", "waiting"],
-    rows,
-    forecast => {
-      [forecast.landed, forecast.rightly_rejected, forecast.wrongly_rejected, forecast.waiting].map(
-        count => count.with_commas()
-      )
-    },
-  )
+const change_headings: List<Text> = ["landed", "rightly rejected", "wrongly rejected", "waiting"]
+
+fn change_cells(forecast: Forecast) -> List<Text> {
+  counts = [forecast.landed, forecast.rightly_rejected, forecast.wrongly_rejected, forecast.waiting]
+  counts.map(count => count.with_commas())
 }
 
-fn machine_table(rows: [Row]) -> Text {
-  headings = ["builds", "canceled", "hours", "wasted", "= canceled", "+ split", "+ flaked"]
-  titled_table("Builds and machine hours", headings, rows, forecast => {
-    usage = forecast.usage
-    builds = [usage.total_builds(), usage.builds(:canceled)]
-    hours = [
-      usage.total_hours(),
-      usage.wasted_hours(),
-      usage.hours(:canceled),
-      usage.hours(:split),
-      usage.hours(:flaked),
-    ]
-    builds.map(count => count.with_commas()) + hours.map(amount => "{amount.to_fixed(1)}h")
-  })
+const machine_headings: List<Text> = [
+  "builds", "canceled", "hours", "wasted", "= canceled", "+ split", "+ flaked",
+]
+
+fn machine_cells(forecast: Forecast) -> List<Text> {
+  usage = forecast.usage
+  builds = [usage.total_builds(), usage.builds(:canceled)]
+  hours = [
+    usage.total_hours(),
+    usage.wasted_hours(),
+    usage.hours(:canceled),
+    usage.hours(:split),
+    usage.hours(:flaked),
+  ]
+  builds.map(count => count.with_commas()) + hours.map(amount => "{amount.to_fixed(1)}h")
 }
 
 fn titled_table(
   title: Str,
-  headings: [Str],
+  headings: [Text],
   rows: [Row],
   cells: fn(Forecast) -> List<Text>,
 ) -> Text {
   var header: List<Text> = ["strategy", "machines"]
-  for heading in headings { header.push(heading) }
+  header.extend(headings)
   alignments =
     List<unicode.Align>.filled_by(header.size, at => if at == 0 { :left } else { :right })
 
