@@ -19,3 +19,19 @@
 6. Nobody is blamed for another's fault: a change is rejected only when a build of just the landed
    changes and itself has failed.
 7. Every strategy gets the same changes, and the same input gives the same forecast.
+
+## Other rules
+- Changes are decided in the order that they arrived. A build that finishes early frees its machine,
+  and its result waits for those below it.
+- A stage that fails still takes its whole time, and the later stages are skipped.
+- A flake only makes a build fail, and never pass. Changes that are good apart are good together.
+- A build takes no longer for containing more changes. Starting or canceling one takes no time.
+- When an odd batch is halved, the first half is the smaller. Both halves are always built.
+- At one instant, changes arrive first, then builds finish from the bottom up, and then new ones
+  start. A build that finishes at the very end of the last day counts.
+- A build that's unsettled at the end counts toward `builds` and `hours`, but not toward `wasted`.
+- A faulty change counts as rightly rejected even if a flake failed its build first.
+- A percentile is the smallest time to land that covers at least that share of the landed changes.
+- A scenario is refused if its highest rate, kept up for all the days, would make over a billion
+  changes, which wouldn't fit in memory. So that times fit the clock, a run or a period lasts at
+  most a million days, and a stage a billion minutes.
