@@ -15,6 +15,21 @@ test "changes arrive at each period's rate" {
   expect changes.all(change => change.arrived / 1h % 24 < 8)
 }
 
+test "periods take turns, and the last is cut off when the days are over" {
+  schedule: Schedule = [
+    Period { hours: 2, per_hour: 1000.0 },
+    Period { hours: 1, per_hour: 4000.0 },
+    Period { hours: 4, per_hour: 2000.0 },
+  ]
+  cycle = [1000, 1000, 4000, 2000, 2000, 2000, 2000]
+
+  changes = invent(schedule, [], 2, 1)
+  expect changes.all(change => change.arrived < 48h)
+  for hour in 0..48 {
+    expect is_about(changes.count(change => change.arrived / 1h == hour), cycle[hour % 7])
+  }
+}
+
 test "arrivals come in bursts and lulls" {
   changes = invent(steady, [], 100, 1)
   gaps = List.filled_by(changes.size - 1, id => changes[id + 1].arrived - changes[id].arrived)
@@ -37,6 +52,12 @@ test "arrivals are in order, and stop when the days are over" (seed: Int, hours:
 test "the seed decides the changes" {
   expect invent(office, two_stages, 2, 7) == invent(office, two_stages, 2, 7)
   expect invent(office, two_stages, 2, 7) != invent(office, two_stages, 2, 8)
+}
+
+test "no two changes have the same luck or arrival time, even under neighboring seeds" {
+  changes = [0, 1, 2].flat_map(seed => invent(steady, two_stages, 100, seed))
+  expect Set.of(changes.map(change => change.luck)).size == changes.size
+  expect Set.of(changes.map(change => change.arrived.micros())).size == changes.size
 }
 
 test "other stages leave the arrival times alone" {
