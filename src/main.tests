@@ -21,6 +21,16 @@ test "the same input gives the same forecast, and another seed gives another" wi
   })
 }
 
+const readme: Str = embed "../README.md"
+const example: Str = embed "../examples/team.json"
+
+test "the example prints the README's report, with the README's defaults" with scenarios {
+  with_tool(() => {
+    output = run_command(each("-", "- --days 90 --batch-size 8 --seed 1"), input: example).stdout
+    expect output == readme.split_text("```\n")[1]
+  })
+}
+
 test "options set the days and the batch size" with scenarios {
   with_tool(() => {
     output = run_command("team.json --days 2 --batch-size 5").stdout

@@ -42,6 +42,13 @@ pub fn Scenario.invent_world(self, days: Days, seed: Int) -> World {
 
 // Serial testing can only use one machine, so it's played once.
 pub fn compare(world: World, machine_counts: [Machines], batch_size: BatchSize) -> List<Row> {
+  claim result.size == 1 + 2 * machine_counts.size
+
+  // Every strategy gets the same changes.
+  claim every row in result {
+    row.forecast == simulation.play(world, row.strategy, row.machines)
+  }
+
   var rows: List<Row> = [play_row(world, :serial, 1)]
   for chosen in [Strategy.batched(batch_size), :speculative] {
     for machines in machine_counts { rows.push(play_row(world, chosen, machines)) }

@@ -1,3 +1,5 @@
+import ./workload { Period }
+
 const smallest = `{"arrivals": [{"per_hour": 2}], "stages": [{"minutes": 9}], "machines": [3, 5]}`
 
 // Where the scenario is refused after this edit.
@@ -23,6 +25,22 @@ expect refused_at("3, 5", "") == "machines"
 
 expect parse(smallest.replace("2", "1e300")).invent_world(1, 1) fails TooManyChanges {}
 
+// The first period fills both days, so the second counts toward the limit but makes no changes.
+fn world_with_peak(per_hour: Int) -> World {
+  arrivals: Schedule = [Period { hours: 48, per_hour: 0.0 }, Period { per_hour: F64(per_hour) }]
+  Scenario { ..parse(smallest), arrivals }.invent_world(2, 1)
+}
+
+expect world_with_peak(1_000_000_000 / 48) succeeds
+expect world_with_peak(1_000_000_000 / 48 + 1) fails TooManyChanges {}
+
+test "what's left out has the README's default" {
+  team = parse(smallest)
+  expect team.arrivals == [Period { hours: 24, per_hour: 2.0 }]
+  expect team.stages
+    == [Stage { minutes: 9.0, spread_minutes: 0.0, fault_chance: 0.0, flake_chance: 0.0 }]
+}
+
 test "each strategy is played on each machine count, with all the changes" (seed: Int) {
   team = parse(smallest)
   world = team.invent_world(2, seed)
@@ -31,4 +49,21 @@ test "each strategy is played on each machine count, with all the changes" (seed
     == [:serial, :batched(4), :batched(4), :speculative, :speculative]
   expect rows.map(row => row.machines) == [1, 3, 5, 3, 5]
   expect rows.all(row => row.forecast.landed + row.forecast.waiting == world.changes.size)
+}
+
+test "each row has the forecast for its own strategy and machines" {
+  // Five changes arrive together, and a build takes 10 minutes.
+  world = World {
+    changes: List.filled(5, workload.Change { arrived: 0s }),
+    stages: [Stage { minutes: 10.0 }],
+    ends: 1h,
+  }
+
+  expect compare(world, [2, 3], 4).map(row => row.forecast.times_to_land) == [
+    [10m, 20m, 30m, 40m, 50m],
+    [10m, 10m, 10m, 10m, 20m],
+    [10m, 10m, 10m, 10m, 20m],
+    [10m, 10m, 20m, 20m, 30m],
+    [10m, 10m, 10m, 20m, 20m],
+  ]
 }
