@@ -64,6 +64,9 @@ pub type Queue {
     every id in build.contents() { not @rejected.has(id) }
   }
 
+  // A build's fault is the earliest of those in its contents, so it has no other change's.
+  claim every build in @builds { is_earliest_fault(build.fault, @changes, build.contents()) }
+
   // A build ends as its run says, and can't pass if it adds a faulty change. So none of those
   // lands.
   claim every build in @builds {
@@ -81,6 +84,17 @@ pub spec fn are_good(changes: [Change], first: Int, end: Int) -> Bool {
   every id in 0..changes.size {
     if first <= id < end { changes[id].fault is none }
   }
+}
+
+// No change among `ids` has an earlier fault, and unless it's none, one of them has this one.
+pub spec fn is_earliest_fault(fault: Fault?, changes: [Change], ids: [Int]) -> Bool {
+  (every id in ids {
+    0 <= id < changes.size and is_no_later(fault, changes[id].fault)
+  }) and (fault is none or any id in ids { changes[id].fault == fault })
+}
+
+spec fn is_no_later(fault: Fault?, other: Fault?) -> Bool {
+  other is not some(stage) or (fault is some(earliest) and earliest <= stage)
 }
 
 // Changes land only after a passing build of exactly the resulting set.
@@ -114,17 +128,42 @@ pub fn Queue.can_start(self) -> Bool {
   @busy_machines < @machines and @first_unbuilt() < @changes.size and not is_blocked
 }
 
+// What the next build would be stacked on.
+pub spec fn Queue.next_base(self) -> [Int] {
+  if @builds.last() is some(top) { top.base_for_next() } else { @landed }
+}
+
 // The earliest fault that the next build would contain, if it added the changes up to `end`.
 pub fn Queue.next_fault(self, end: Size) -> Fault? {
   require end <= @changes.size
   claim if result is none { are_good(@changes, @first_unbuilt(), end) }
+  claim is_earliest_fault(result, @changes, @next_base() + range_list(@first_unbuilt(), end))
 
   var earliest = @builds.last_where(build => build.state is not :failed)?.fault
+  proof base_skips_failed_builds(self, @builds.size)
+  prove is_earliest_fault(earliest, @changes, @next_base())
   for id in @first_unbuilt()..end {
+    invariant is_earliest_fault(earliest, @changes, @next_base() + range_list(@first_unbuilt(), id))
+
     if @changes[id].fault is some(fault) { earliest = min(fault, earliest else fault) }
   }
 
   earliest
+}
+
+// Failed builds add nothing to a base, so it's the contents of the nearest other build below.
+proof fn base_skips_failed_builds(queue: Queue, count: Int) {
+  require 0 <= count <= queue.builds.size
+  claim if count > 0 {
+    queue.builds[count - 1].base_for_next()
+      == if queue.builds[..count].last_where(build => build.state is not :failed) is some(below) {
+        below.contents()
+      } else {
+        queue.landed
+      }
+  }
+
+  if count > 0 { base_skips_failed_builds(queue, count - 1) }
 }
 
 // Stacks a build that adds the unbuilt changes up to `end`. `run` is how it's going to go.
@@ -132,10 +171,9 @@ pub fn Queue.start(edit self, end: Size, now: Duration, run: Run) {
   require @can_start(), @first_unbuilt() < end <= @changes.size
   proved require if run.passes { are_good(@changes, @first_unbuilt(), end) }
 
-  spec base = if @builds.last() is some(top) { top.base_for_next() } else { @landed }
   fault = @next_fault(end)
   @builds.push(Build {
-    base: proof_only(base),
+    base: proof_only(@next_base()),
     first: @first_unbuilt(),
     end,
     fault,
