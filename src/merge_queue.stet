@@ -66,19 +66,21 @@ pub type Queue {
 
   // A build's fault is the earliest of those in its contents, so it has no other change's.
   claim every build in @builds { is_earliest_fault(build.fault, @changes, build.contents()) }
+  claim every build in @builds { build.run.is_possible_with(build.fault) }
 
   // A build ends as its run says, and can't pass if it adds a faulty change. So none of those
   // lands.
   claim every build in @builds {
-    build.state is :running or (build.state is :passed) == build.run.passes
+    build.state is :running or (build.state is :passed) == build.run.passes()
   }
   claim every build in @builds {
-    if build.run.passes { are_good(@changes, build.first, build.end) }
+    if build.run.passes() { are_good(@changes, build.first, build.end) }
   }
   claim every id in @landed { @changes[id].fault is none }
 
   claim every method { lands_only_what_passed(old self, self) }
   claim every method { rejects_only_what_failed_alone(old self, self) }
+  claim every method { loses_good_changes_only_to_flakes(old self, self) }
 
 pub spec fn are_good(changes: [Change], first: Int, end: Int) -> Bool {
   every id in 0..changes.size {
@@ -113,6 +115,21 @@ spec fn rejects_only_what_failed_alone(before: Queue, after: Queue) -> Bool {
       and before.builds.first() is some(build)
       and build.state is :failed
       and build.contents() == before.landed + [id])
+}
+
+// Nobody is blamed for another's fault.
+spec fn loses_good_changes_only_to_flakes(before: Queue, after: Queue) -> Bool {
+  every id in after.rejected {
+    before.rejected.has(id)
+      or after.changes[id].fault is not none
+      or (before.builds.first() is some(build) and build.run.outcome is :flaked)
+  }
+}
+
+// No build in the queue flakes, and no good change has been rejected.
+pub spec fn Queue.is_free_of_flakes(self) -> Bool {
+  (every build in @builds { build.run.outcome is not :flaked })
+    and every id in @rejected { @changes[id].fault is not none }
 }
 
 pub fn Queue.new(machines: Machines) -> Queue { Queue { machines } }
@@ -169,7 +186,7 @@ proof fn base_skips_failed_builds(queue: Queue, count: Int) {
 // Stacks a build that adds the unbuilt changes up to `end`. `run` is how it's going to go.
 pub fn Queue.start(edit self, end: Size, now: Duration, run: Run) {
   require @can_start(), @first_unbuilt() < end <= @changes.size
-  proved require if run.passes { are_good(@changes, @first_unbuilt(), end) }
+  proved require run.is_possible_with(@next_fault(end))
 
   fault = @next_fault(end)
   @builds.push(Build {
@@ -190,7 +207,7 @@ pub fn Queue.finish(edit self, position: Size) -> List<Build> {
   require position < @builds.size, @builds[position].state is :running
 
   @busy_machines -= 1
-  if @builds[position].run.passes {
+  if @builds[position].run.passes() {
     @builds[position].state = :passed
     return []
   }

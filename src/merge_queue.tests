@@ -1,5 +1,5 @@
-const passing = Run { duration: 10m, passes: true }
-const failing = Run { duration: 10m, passes: false }
+const passing = Run { duration: 10m, outcome: :passed }
+const failing = Run { duration: 10m, outcome: :flaked }
 
 fn queue_of(faults: [Fault?], machines: Machines) -> Queue {
   var queue = Queue(machines)

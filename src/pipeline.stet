@@ -18,23 +18,39 @@ pub data Stage is Json {
 // A real fault, given as the position of the first stage that catches it.
 pub type Fault = Size
 
-pub data Run { duration: Duration, passes: Bool }
+pub type Outcome = passed | found_fault | flaked
+pub data Run { duration: Duration, outcome: Outcome }
+
+pub fn Run.passes(self) -> Bool { @outcome is :passed }
+
+// Whether a build with this fault could go this way. Any build can flake.
+pub spec fn Run.is_possible_with(self, fault: Fault?) -> Bool {
+  match @outcome {
+    :passed => fault is none
+    :found_fault => fault is not none
+    :flaked => true
+  }
+}
+
+pub spec fn can_flake(stages: [Stage]) -> Bool {
+  any stage in stages { stage.flake_chance > 0.0 }
+}
 
 // Runs the stages in turn, and stops at the end of the first one that fails. `luck` and `attempt`
 // decide the flakes and durations, which are new for each attempt.
 pub fn run(stages: [Stage], fault: Fault?, luck: u64, attempt: Int = 0) -> Run {
-  claim if result.passes { fault is none }
+  claim result.is_possible_with(fault)
+  claim if result.outcome is :flaked { can_flake(stages) }
 
   var rng = random.stream(luck, attempt), duration = 0s
   for position, stage in stages {
     duration += stage.draw_duration(edit rng)
-    if fault == position or rng.chance(stage.flake_chance) {
-      return Run { duration, passes: false }
-    }
+    if fault == position { return Run { duration, outcome: :found_fault } }
+    if rng.chance(stage.flake_chance) { return Run { duration, outcome: :flaked } }
   }
 
   if fault is not none { panic("a fault belongs to one of the stages") }
-  Run { duration, passes: true }
+  Run { duration, outcome: :passed }
 }
 
 // This rounds up to the clock's next tick, so that every build takes some time.

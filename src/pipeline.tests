@@ -9,15 +9,15 @@ fn many_runs(stages: [Stage]) -> List<Run> {
 }
 
 test "a build stops at the stage that catches its fault" (luck: u64) {
-  expect run(steady, none, luck) == Run { duration: 750s, passes: true }
-  expect run(steady, 0, luck) == Run { duration: 2m, passes: false }
-  expect run(steady, 1, luck) == Run { duration: 12m, passes: false }
-  expect run(steady, 2, luck) == Run { duration: 750s, passes: false }
+  expect run(steady, none, luck) == Run { duration: 750s, outcome: :passed }
+  expect run(steady, 0, luck) == Run { duration: 2m, outcome: :found_fault }
+  expect run(steady, 1, luck) == Run { duration: 12m, outcome: :found_fault }
+  expect run(steady, 2, luck) == Run { duration: 750s, outcome: :found_fault }
 }
 
 test "a flake stops a build before a later stage finds its fault" (luck: u64) {
   stages = [Stage { minutes: 2.0, flake_chance: 1.0 }, Stage { minutes: 10.0 }]
-  expect run(stages, 1, luck) == Run { duration: 2m, passes: false }
+  expect run(stages, 1, luck) == Run { duration: 2m, outcome: :flaked }
 }
 
 test "each stage flakes at its own rate" {
@@ -28,7 +28,7 @@ test "each stage flakes at its own rate" {
 
   // The margins are four standard deviations.
   expect (runs.count(each => each.duration == 1m) - 1000).abs() < 120
-  expect (runs.count(each => each.passes) - 4500).abs() < 200
+  expect (runs.count(each => each.passes()) - 4500).abs() < 200
 }
 
 test "durations fill the spread evenly" {

@@ -71,7 +71,7 @@ fn distinct_forecast() -> Forecast {
     (Fate.canceled, 1100, 3m),
     (Fate.unsettled, 1, 12m),
   ] {
-    run = Run { duration, passes: true }
+    run = Run { duration, outcome: :passed }
     build = Build { base: proof_only([]), first: 0, end: 1, fault: none, started: 0s, run }
     for _ in 0..builds { spent.charge(fate, build, now: duration) }
   }

@@ -1,6 +1,6 @@
 // Plays changes through a queue, by jumping from each arrival or end of a build to the next.
 import ./merge_queue { Machines, Queue }
-import ./pipeline { Stage }
+import ./pipeline { Stage, can_flake }
 import ./strategy { Planner, Strategy }
 import ./usage { Usage, fate_of_settled }
 import ./workload { Change }
@@ -28,8 +28,13 @@ type Simulation {
 }
 
 pub fn play(world: World, strategy: Strategy, machines: Machines) -> Forecast {
+  // Without flakes, no good change is rejected.
+  claim if not can_flake(world.stages) { result.wrongly_rejected == 0 }
+
   var simulation = Simulation { queue: Queue(machines), planner: Planner(strategy) }
   while simulation.next_event(world) is some(time) and time <= world.ends {
+    invariant if not can_flake(world.stages) { simulation.queue.is_free_of_flakes() }
+
     simulation.now = time
     simulation.admit_arrivals(world)
     simulation.finish_builds()
@@ -54,6 +59,8 @@ fn Simulation.next_event(self, world: World) -> Duration? {
 }
 
 fn Simulation.admit_arrivals(edit self, world: World) {
+  claim if (old @queue).is_free_of_flakes() { @queue.is_free_of_flakes() }
+
   while world.changes.get(@queue.changes.size) is some(change) and change.arrived <= @now {
     @queue.arrive(change)
     @attempts.push(0)
@@ -62,6 +69,8 @@ fn Simulation.admit_arrivals(edit self, world: World) {
 
 // This goes from the bottom up, and a failure cuts the stack short as it goes.
 fn Simulation.finish_builds(edit self) {
+  claim if (old @queue).is_free_of_flakes() { @queue.is_free_of_flakes() }
+
   var position = 0
   while @queue.builds.get(position) is some(build) {
     if build.state is :running and build.finishes() <= @now {
@@ -73,6 +82,8 @@ fn Simulation.finish_builds(edit self) {
 }
 
 fn Simulation.settle_builds(edit self) {
+  claim if (old @queue).is_free_of_flakes() { @queue.is_free_of_flakes() }
+
   while @queue.settle() is some(build) {
     @planner.observe(build)
     @usage.charge(fate_of_settled(build), build, @now)
@@ -85,6 +96,10 @@ fn Simulation.settle_builds(edit self) {
 }
 
 fn Simulation.start_builds(edit self, world: World) {
+  claim if not can_flake(world.stages) and (old @queue).is_free_of_flakes() {
+    @queue.is_free_of_flakes()
+  }
+
   while @planner.next_end(@queue) is some(end) {
     // Luck goes with the change, so that strategies meet the same flakes where they can.
     last = end - 1
