@@ -77,7 +77,10 @@ pub type Queue {
     if build.run.passes() { are_good(@changes, build.first, build.end) }
   }
   claim every id in @landed { @changes[id].fault is none }
+  claim @rejected.count(id => @changes[id].fault is not none)
+    == count_faulty(@changes[..@first_waiting])
 
+  claim every method { (old @changes).is_prefix_of(@changes) }
   claim every method { lands_only_what_passed(old self, self) }
   claim every method { rejects_only_what_failed_alone(old self, self) }
   claim every method { loses_good_changes_only_to_flakes(old self, self) }
@@ -86,6 +89,10 @@ pub spec fn are_good(changes: [Change], first: Int, end: Int) -> Bool {
   every id in 0..changes.size {
     if first <= id < end { changes[id].fault is none }
   }
+}
+
+pub spec fn count_faulty(changes: [Change]) -> Int {
+  changes.count(change => change.fault is not none)
 }
 
 // No change among `ids` has an earlier fault, and unless it's none, one of them has this one.
@@ -134,7 +141,11 @@ pub spec fn Queue.is_free_of_flakes(self) -> Bool {
 
 pub fn Queue.new(machines: Machines) -> Queue { Queue { machines } }
 
-pub fn Queue.arrive(edit self, change: Change) { @changes.push(change) }
+pub fn Queue.arrive(edit self, change: Change) {
+  claim @changes == old @changes + [change]
+
+  @changes.push(change)
+}
 
 // The oldest waiting change that no build has added.
 pub fn Queue.first_unbuilt(self) -> Size { @builds.last()?.end else @first_waiting }

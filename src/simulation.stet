@@ -1,5 +1,5 @@
 // Plays changes through a queue, by jumping from each arrival or end of a build to the next.
-import ./merge_queue { Machines, Queue }
+import ./merge_queue { Machines, Queue, count_faulty }
 import ./pipeline { Stage, can_flake }
 import ./strategy { Planner, Strategy }
 import ./usage { Usage, fate_of_settled }
@@ -18,6 +18,8 @@ pub data Forecast {
   usage: Usage,
 }
 
+spec fn Forecast.decided(self) -> Int { @landed + @rightly_rejected + @wrongly_rejected }
+
 type Simulation {
   queue: Queue,
   planner: Planner,
@@ -26,13 +28,27 @@ type Simulation {
   times_to_land: List<Duration> = [],
   usage: Usage = Usage(),
 }
+  claim @times_to_land.size == @queue.landed.size
 
 pub fn play(world: World, strategy: Strategy, machines: Machines) -> Forecast {
+  // No change is lost, or counted twice.
+  claim if world.changes.all(change => change.arrived <= world.ends) {
+    result.decided() + result.waiting == world.changes.size
+  }
+
+  // Of the changes that were decided, just the faulty ones are rightly rejected.
+  claim result.decided() <= world.changes.size
+    and result.rightly_rejected == count_faulty(world.changes[..result.decided()])
+
+  // The percentiles cover as many changes as landed.
+  claim result.times_to_land.size == result.landed
+
   // Without flakes, no good change is rejected.
   claim if not can_flake(world.stages) { result.wrongly_rejected == 0 }
 
   var simulation = Simulation { queue: Queue(machines), planner: Planner(strategy) }
   while simulation.next_event(world) is some(time) and time <= world.ends {
+    invariant simulation.queue.changes.is_prefix_of(world.changes)
     invariant if not can_flake(world.stages) { simulation.queue.is_free_of_flakes() }
 
     simulation.now = time
@@ -48,6 +64,11 @@ pub fn play(world: World, strategy: Strategy, machines: Machines) -> Forecast {
 }
 
 fn Simulation.next_event(self, world: World) -> Duration? {
+  // The next arrival is never passed over.
+  claim if world.changes.get(@queue.changes.size) is some(change) {
+    result is some(time) and time <= change.arrived
+  }
+
   var earliest = world.changes.get(@queue.changes.size)?.arrived
   for build in @queue.builds {
     if build.state is :running {
@@ -59,6 +80,10 @@ fn Simulation.next_event(self, world: World) -> Duration? {
 }
 
 fn Simulation.admit_arrivals(edit self, world: World) {
+  claim if (old @queue.changes).is_prefix_of(world.changes) {
+    @queue.changes.is_prefix_of(world.changes)
+  }
+
   claim if (old @queue).is_free_of_flakes() { @queue.is_free_of_flakes() }
 
   while world.changes.get(@queue.changes.size) is some(change) and change.arrived <= @now {
