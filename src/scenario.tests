@@ -51,6 +51,24 @@ test "each strategy is played on each machine count, with all the changes" (seed
   expect rows.all(row => row.forecast.landed + row.forecast.waiting == world.changes.size)
 }
 
+test "a build that's too long for the clock is still running at the end" {
+  stages = List.filled(400, Stage { minutes: 1e9 })
+  team = Scenario { arrivals: [Period { per_hour: 1e-5 }], stages, machines: [3] }
+  world = team.invent_world(1_000_000, 1)
+  waited = world.ends - world.changes[0].arrived
+  for row in compare(world, team.machines, 4) {
+    expect row.forecast.waiting == world.changes.size and row.forecast.oldest_wait == waited
+  }
+}
+
+test "the most machines and the largest batches act as just enough would" (seed: Int) {
+  team = parse(smallest.replace("9", `90, "fault_chance": 0.1, "flake_chance": 0.1`))
+  world = team.invent_world(1, seed)
+  enough = max(world.changes.size, 1)
+  expect compare(world, [Int.max_value()], Int.max_value()).map(row => row.forecast)
+    == compare(world, [enough], enough).map(row => row.forecast)
+}
+
 test "each row has the forecast for its own strategy and machines" {
   // Five changes arrive together, and a build takes 10 minutes.
   world = World {
