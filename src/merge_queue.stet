@@ -169,7 +169,10 @@ pub fn Queue.next_fault(self, end: Size) -> Fault? {
 
   var earliest = @builds.last_where(build => build.state is not :failed)?.fault
   proof base_skips_failed_builds(self, @builds.size)
+
+  // That one build's fault stands for the whole base, since no landed change has a fault.
   prove is_earliest_fault(earliest, @changes, @next_base())
+
   for id in @first_unbuilt()..end {
     invariant is_earliest_fault(earliest, @changes, @next_base() + range_list(@first_unbuilt(), id))
 

@@ -53,11 +53,7 @@ pub fn compare(world: World, machine_counts: [Machines], batch_size: BatchSize) 
   for turn, chosen in [Strategy.batched(batch_size), :speculative] {
     invariant rows.size == 1 + turn * machine_counts.size
 
-    for at, machines in machine_counts {
-      invariant rows.size == 1 + turn * machine_counts.size + at
-
-      rows.push(play_row(world, chosen, machines))
-    }
+    for machines in machine_counts { rows.push(play_row(world, chosen, machines)) }
   }
 
   rows
