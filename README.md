@@ -82,13 +82,31 @@ These are proved of the queue that all the strategies use:
 - Running builds never outnumber machines.
 - A faulty change never lands.
 - A change is rejected only after a failed build of just the landed changes and itself.
+- A build's fault is the earliest among the changes that it contains, and never another change's.
+  So a good change is rejected only if its own build flaked.
 
-It's also proved that each strategy asks for a build when changes are waiting and the queue has no
-builds. That a requested build has a free machine and covers only waiting changes is checked on
-every call.
+These are proved of whole forecasts:
+- Every row is played on the same changes, with the strategy and machine count that it names.
+- The landed, rejected and waiting add up to all the changes, if those arrive by the last day's end.
+  That invented changes do is only tested.
+- As many are rightly rejected as there were faulty changes among those decided.
+- If no stage can flake, none is wrongly rejected.
+- There are as many times to land as landed changes.
 
-The rest is only tested. The order of events, the splitting of batches, the stage at which a build
-fails, the times and the machine hours are compared with a slow model and with cases worked by hand.
-The random rates are compared with their expected counts, and serial waits with queueing theory.
-Other tests cover reading the scenario, the percentiles and tables, that each strategy gets all the
-changes, and that the same input gives the same forecast.
+The proofs stop at a forecast's counts, and don't cover how they're printed. They say nothing about
+a run that panics or never ends, or about how soon a change is decided. Of progress, it's only proved
+that each strategy asks for a build when changes are waiting and the queue has no builds, and that
+the queue acts on a finished bottom build when it's asked to.
+
+That a requested build has a free machine and covers only waiting changes is checked on every call.
+The compiler keeps the program from using the clock, or any randomness that isn't seeded.
+
+The rest is only tested:
+
+| What | How |
+|-|-|
+| The order of events, the machines in use, the splitting of batches, the stage at which a build fails, the times and the machine hours | Against a slow model and cases worked by hand, and serial waits against queueing theory |
+| The rates of arrivals, faults and flakes, and that flakes are independent between changes, attempts and seeds | Against expected counts and spreads, on fixed seeds, both alone and in whole forecasts |
+| The percentiles, and the figure in each column | Against the definition, and reports worked by hand |
+| Reading the scenario and options, with their defaults and limits | By examples. One runs the command for the report above, and compares the two |
+| That the same input gives the same forecast | By running it twice, on up to a million changes |
