@@ -33,6 +33,17 @@ mv out first
 expect_exit 0 "$PROGRAM" - --days 3650 < team.json
 diff first out
 
+# Ten million changes take a few seconds, even with thousands of builds running at once.
+cat > many_machines.json <<'END'
+{
+  "arrivals": [{"per_hour": 5000}],
+  "stages": [{"minutes": 30, "spread_minutes": 5}],
+  "machines": [10000]
+}
+END
+expect_exit 0 timeout 40 "$PROGRAM" many_machines.json
+expect_text out '10,792,707 changes in 90 days'
+
 expect_exit 2 "$PROGRAM" missing
 expect_text err 'no such file or folder'
 
