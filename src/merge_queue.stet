@@ -40,7 +40,8 @@ pub type Queue {
   pub readonly landed: List<Int> = [],
   pub readonly rejected: List<Int> = [],
   pub readonly first_waiting: Size = 0,
-  pub readonly builds: List<Build> = [],  // bottom first
+  pub readonly builds: Deque<Build> = Deque(),  // bottom first
+  pub readonly settled_builds: Int = 0,         // how many have left from the bottom
   pub readonly busy_machines: Size = 0,
 }
   // Running builds never outnumber machines.
@@ -167,12 +168,7 @@ pub fn Queue.next_fault(self, end: Size) -> Fault? {
   claim if result is none { are_good(@changes, @first_unbuilt(), end) }
   claim is_earliest_fault(result, @changes, @next_base() + range_list(@first_unbuilt(), end))
 
-  var earliest = @builds.last_where(build => build.state is not :failed)?.fault
-  proof base_skips_failed_builds(self, @builds.size)
-
-  // That one build's fault stands for the whole base, since no landed change has a fault.
-  prove is_earliest_fault(earliest, @changes, @next_base())
-
+  var earliest = @base_fault()
   for id in @first_unbuilt()..end {
     invariant is_earliest_fault(earliest, @changes, @next_base() + range_list(@first_unbuilt(), id))
 
@@ -182,19 +178,18 @@ pub fn Queue.next_fault(self, end: Size) -> Fault? {
   earliest
 }
 
-// Failed builds add nothing to a base, so it's the contents of the nearest other build below.
-proof fn base_skips_failed_builds(queue: Queue, count: Int) {
-  require 0 <= count <= queue.builds.size
-  claim if count > 0 {
-    queue.builds[count - 1].base_for_next()
-      == if queue.builds[..count].last_where(build => build.state is not :failed) is some(below) {
-        below.contents()
-      } else {
-        queue.landed
-      }
+// Failed builds add nothing to a base, so the next one is the contents of the highest other build.
+// With no such build it's the landed changes, which have no fault.
+fn Queue.base_fault(self) -> Fault? {
+  claim is_earliest_fault(result, @changes, @next_base())
+
+  for at in reverse 0..@builds.size {
+    invariant @next_base() == if at > 0 { @builds[at - 1].base_for_next() } else { @landed }
+
+    if @builds[at].state is not :failed { return @builds[at].fault }
   }
 
-  if count > 0 { base_skips_failed_builds(queue, count - 1) }
+  none
 }
 
 // Stacks a build that adds the unbuilt changes up to `end`. `run` is how it's going to go.
@@ -203,7 +198,7 @@ pub fn Queue.start(edit self, end: Size, now: Duration, run: Run) {
   proved require run.is_possible_with(@next_fault(end))
 
   fault = @next_fault(end)
-  @builds.push(Build {
+  @builds.push_back(Build {
     base: proof_only(@next_base()),
     first: @first_unbuilt(),
     end,
@@ -227,9 +222,25 @@ pub fn Queue.finish(edit self, position: Size) -> List<Build> {
   }
 
   @builds[position].state = :failed
-  discarded = @builds.split_off(position + 1)
+  discarded = split_off(edit @builds, position + 1)
   @busy_machines -= discarded.count(build => build.state is :running)
   discarded
+}
+
+// Removes and returns the builds from `position` up.
+fn split_off(edit builds: Deque<Build>, position: Size) -> List<Build> {
+  require position <= builds.size
+  claim identical(builds.items(), (old builds.items())[..position])
+  claim identical(result, (old builds.items())[position..])
+
+  removed = List.filled_by(builds.size - position, at => builds[position + at])
+  while builds.size > position {
+    invariant identical(builds.items(), (old builds.items())[..builds.size])
+
+    builds.pop_back()
+  }
+
+  removed
 }
 
 // If the bottom build has finished, acts on its result and returns it. A failed batch doesn't say
@@ -242,16 +253,29 @@ pub fn Queue.settle(edit self) -> Build? {
     @rejected.has(build.first)
   }
 
-  if @builds.is_empty() or @builds[0].state is :running { return none }
+  if @builds.first()?.state == :running { return none }
 
-  build = @builds.remove(0)
+  build = try @builds.pop_front()
+  @settled_builds += 1
   if build.state is :passed {
     for id in build.first..build.end { @landed.push(id) }
     @first_waiting = build.end
   } else if not build.is_failed_batch() {
+    proof keeps_out(@builds.items(), build.first, @builds.size)
     @rejected.push(build.first)
     @first_waiting = build.end
   }
 
   build
+}
+
+// A change that's below a stack, and isn't in its base, is in none of its builds.
+proof fn keeps_out(builds: [Build], id: Int, count: Int) {
+  require 0 <= count <= builds.size
+  require every build in builds { id < build.first }
+  require if builds.size > 0 { not builds[0].base.has(id) }
+  require every at in 1..builds.size { builds[at].is_stacked_on(builds[at - 1]) }
+  claim every at in 0..count { not builds[at].contents().has(id) }
+
+  if count > 0 { keeps_out(builds, id, count - 1) }
 }

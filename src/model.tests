@@ -143,10 +143,11 @@ test "the simulation matches the model" (
   pace: Few,
   is_flaky: Bool,
   has_spread: Bool,
-  machines: Few,
+  few_machines: Few,
   batch_size: Few,
 ) {
   world = small_world(seed, pace, is_flaky, has_spread)
+  machines = each(few_machines, world.changes.size)
   for chosen in [Strategy.serial, :batched(batch_size), :speculative] {
     var model = Model { world, strategy: chosen, machines }
     model.play()

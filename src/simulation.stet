@@ -2,6 +2,7 @@
 import ./merge_queue { Machines, Queue, count_faulty }
 import ./pipeline { Stage, can_flake }
 import ./strategy { Planner, Strategy }
+import ./timetable { Timetable }
 import ./usage { Usage, fate_of_settled }
 import ./workload { Change }
 
@@ -23,6 +24,7 @@ spec fn Forecast.decided(self) -> Int { @landed + @rightly_rejected + @wrongly_r
 type Simulation {
   queue: Queue,
   planner: Planner,
+  timetable: Timetable = Timetable(),
   now: Duration = 0s,
   attempts: List<Int> = [],  // for each change, how many builds have had it as their last
   times_to_land: List<Duration> = [],
@@ -69,14 +71,9 @@ fn Simulation.next_event(self, world: World) -> Duration? {
     result is some(time) and time <= change.arrived
   }
 
-  var earliest = world.changes.get(@queue.changes.size)?.arrived
-  for build in @queue.builds {
-    if build.state is :running {
-      earliest = min(build.finishes(), earliest else build.finishes())
-    }
-  }
-
-  earliest
+  finish = @timetable.next_finish()
+  change = world.changes.get(@queue.changes.size) else return finish
+  min(change.arrived, finish else change.arrived)
 }
 
 fn Simulation.admit_arrivals(edit self, world: World) {
@@ -96,13 +93,9 @@ fn Simulation.admit_arrivals(edit self, world: World) {
 fn Simulation.finish_builds(edit self) {
   claim if (old @queue).is_free_of_flakes() { @queue.is_free_of_flakes() }
 
-  var position = 0
-  while @queue.builds.get(position) is some(build) {
-    if build.state is :running and build.finishes() <= @now {
-      for discarded in @queue.finish(position) { @usage.charge(:canceled, discarded, @now) }
-    }
-
-    position += 1
+  while @timetable.take_due(@queue, @now) is some(position) {
+    for discarded in @queue.finish(position) { @usage.charge(:canceled, discarded, @now) }
+    @timetable.drop_discarded(@queue)
   }
 }
 
@@ -132,6 +125,7 @@ fn Simulation.start_builds(edit self, world: World) {
     run = pipeline.run(world.stages, @queue.next_fault(end), luck, @attempts[last])
     @attempts[last] += 1
     @queue.start(end, @now, run)
+    @timetable.add_newest(@queue)
   }
 }
 
