@@ -44,6 +44,17 @@ END
 expect_exit 0 timeout 40 "$PROGRAM" many_machines.json
 expect_text out '10,792,707 changes in 90 days'
 
+# They also do when a batch takes a huge backlog.
+cat > backlog.json <<'END'
+{
+  "arrivals": [{"per_hour": 100}],
+  "stages": [{"minutes": 30, "spread_minutes": 5, "fault_chance": 0.05, "flake_chance": 0.05}],
+  "machines": [32]
+}
+END
+expect_exit 0 timeout 40 "$PROGRAM" backlog.json --days 3650 --batch-size 1000000
+expect_text out '8,752,592 changes in 3,650 days'
+
 expect_exit 2 "$PROGRAM" missing
 expect_text err 'no such file or folder'
 
