@@ -57,5 +57,8 @@ END
 #     changes  minutes  machines  options
 check 1000000  3        1         '--days 30'
 check 1000000  3        32        '--days 30'
+check 1000000  3        1         '--days 30 --batch-size 1000000'
+check 1000000  3        32        '--days 30 --batch-size 1000'
+check 1000000  3        32        '--days 30 --batch-size 1000000'
 check 500000   30       3000      '--days 3'
 check 100000   300      50000     '--days 1'
