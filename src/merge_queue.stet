@@ -43,6 +43,9 @@ pub type Queue {
   pub readonly builds: Deque<Build> = Deque(),  // bottom first
   pub readonly settled_builds: Int = 0,         // how many have left from the bottom
   pub readonly busy_machines: Size = 0,
+
+  // A change's stretch is it and those just before it that have no earlier fault than it has.
+  stretch_starts: List<Size> = [],
 }
   // Running builds never outnumber machines.
   claim @builds.count(build => build.state is :running) == @busy_machines <= @machines
@@ -68,6 +71,10 @@ pub type Queue {
   // A build's fault is the earliest of those in its contents, so it has no other change's.
   claim every build in @builds { is_earliest_fault(build.fault, @changes, build.contents()) }
   claim every build in @builds { build.run.is_possible_with(build.fault) }
+
+  // Each change's stretch is recorded.
+  claim @stretch_starts.size == @changes.size
+  claim every id in 0..@changes.size { is_stretch(@changes, @stretch_starts[id], id) }
 
   // A build ends as its run says, and can't pass if it adds a faulty change. So none of those
   // lands.
@@ -101,6 +108,19 @@ pub spec fn is_earliest_fault(fault: Fault?, changes: [Change], ids: [Int]) -> B
   (every id in ids {
     0 <= id < changes.size and is_no_later(fault, changes[id].fault)
   }) and (fault is none or any id in ids { changes[id].fault == fault })
+}
+
+// A stretch goes back as far as it can, to just after an earlier fault.
+spec fn is_stretch(changes: [Change], start: Int, id: Int) -> Bool {
+  0 <= start <= id < changes.size
+    and have_none_earlier(changes, start, id, changes[id].fault)
+    and (start == 0 or not is_no_later(changes[id].fault, changes[start - 1].fault))
+}
+
+spec fn have_none_earlier(changes: [Change], first: Int, end: Int, fault: Fault?) -> Bool {
+  every id in 0..changes.size {
+    if first <= id < end { is_no_later(fault, changes[id].fault) }
+  }
 }
 
 spec fn is_no_later(fault: Fault?, other: Fault?) -> Bool {
@@ -145,7 +165,22 @@ pub fn Queue.new(machines: Machines) -> Queue { Queue { machines } }
 pub fn Queue.arrive(edit self, change: Change) {
   claim @changes == old @changes + [change]
 
+  var start = @changes.size
+  while start > 0 and not is_earlier(@changes[start - 1].fault, change.fault) {
+    invariant have_none_earlier(@changes, start, @changes.size, change.fault)
+
+    start = @stretch_starts[start - 1]
+  }
+
   @changes.push(change)
+  @stretch_starts.push(start)
+}
+
+// Any fault is earlier than none.
+fn is_earlier(fault: Fault?, other: Fault?) -> Bool {
+  stage = fault else return false
+  other_stage = other else return true
+  stage < other_stage
 }
 
 // The oldest waiting change that no build has added.
@@ -168,11 +203,28 @@ pub fn Queue.next_fault(self, end: Size) -> Fault? {
   claim if result is none { are_good(@changes, @first_unbuilt(), end) }
   claim is_earliest_fault(result, @changes, @next_base() + range_list(@first_unbuilt(), end))
 
-  var earliest = @base_fault()
-  for id in @first_unbuilt()..end {
-    invariant is_earliest_fault(earliest, @changes, @next_base() + range_list(@first_unbuilt(), id))
+  in_base = @base_fault()
+  added = @fault_among(@first_unbuilt(), end)
+  if is_earlier(added, in_base) { added } else { in_base }
+}
 
-    if @changes[id].fault is some(fault) { earliest = min(fault, earliest else fault) }
+// A large part of a batch may start many times, so this goes back a stretch at a time. Each has an
+// earlier fault than the last, so there's at most one for each stage, and one with no fault.
+fn Queue.fault_among(self, first: Size, end: Size) -> Fault? {
+  require end <= @changes.size
+  claim if result is none { are_good(@changes, first, end) }
+  claim is_earliest_fault(result, @changes, range_list(first, end))
+
+  var earliest: Fault? = none, start = end
+  while start > first {
+    invariant start <= end and have_none_earlier(@changes, start, end, earliest)
+    invariant start == 0 or is_no_later(@changes[start - 1].fault, earliest)
+    invariant earliest is none
+      or any id in range_list(first, end) { @changes[id].fault == earliest }
+
+    prove range_list(first, end)[start - 1 - first] == start - 1
+    earliest = @changes[start - 1].fault
+    start = @stretch_starts[start - 1]
   }
 
   earliest
