@@ -6,7 +6,10 @@ set -eu
 # This is about ten times what's needed, to allow for a slow computer.
 max_micros_each=2
 
-# A build has a quick stage and a slow one. These are the chances for each.
+# A build has a quick stage and a slow one, whose times differ by this power of ten.
+power=2
+
+# These are the chances for the two stages.
 failures='
   "fault_chance":0      "fault_chance":0
   "fault_chance":0.001  "fault_chance":0
@@ -40,7 +43,7 @@ check() {
 {
   "arrivals": [{"hours": 1, "per_hour": $changes}, {"hours": 9999, "per_hour": 0}],
   "stages": [
-    {"minutes": ${minutes}e-2, $quick},
+    {"minutes": ${minutes}e-$power, $quick},
     {"minutes": $minutes, "spread_minutes": ${minutes}e-1, $slow}
   ],
   "machines": [$machines]
@@ -62,3 +65,7 @@ check 1000000  3        32        '--days 30 --batch-size 1000'
 check 1000000  3        32        '--days 30 --batch-size 1000000'
 check 500000   30       3000      '--days 3'
 check 100000   300      50000     '--days 1'
+
+# Here thousands of builds fail while one below them runs.
+power=6 failures='"fault_chance":0.99995 "fault_chance":0'
+check 1000000  30       4         '--days 1'
