@@ -12,7 +12,8 @@ pub type State = running | passed | failed
 
 pub data Build {
   base: ProofOnly<List<Int>>,
-  first: Size,  // It adds the changes first..end.
+  base_fault: Fault?,  // the earliest fault in the base
+  first: Size,         // It adds the changes first..end.
   end: Size,
   fault: Fault?,  // the earliest fault in the base or in the added changes
   started: Duration,
@@ -70,6 +71,7 @@ pub type Queue {
 
   // A build's fault is the earliest of those in its contents, so it has no other change's.
   claim every build in @builds { is_earliest_fault(build.fault, @changes, build.contents()) }
+  claim every build in @builds { is_earliest_fault(build.base_fault, @changes, build.base) }
   claim every build in @builds { build.run.is_possible_with(build.fault) }
 
   // Each change's stretch is recorded.
@@ -203,7 +205,7 @@ pub fn Queue.next_fault(self, end: Size) -> Fault? {
   claim if result is none { are_good(@changes, @first_unbuilt(), end) }
   claim is_earliest_fault(result, @changes, @next_base() + range_list(@first_unbuilt(), end))
 
-  in_base = @base_fault()
+  in_base = @next_base_fault()
   added = @fault_among(@first_unbuilt(), end)
   if is_earlier(added, in_base) { added } else { in_base }
 }
@@ -230,18 +232,12 @@ fn Queue.fault_among(self, first: Size, end: Size) -> Fault? {
   earliest
 }
 
-// Failed builds add nothing to a base, so the next one is the contents of the highest other build.
-// With no such build it's the landed changes, which have no fault.
-fn Queue.base_fault(self) -> Fault? {
+// With no builds, the next base is the landed changes, which have no fault.
+fn Queue.next_base_fault(self) -> Fault? {
   claim is_earliest_fault(result, @changes, @next_base())
 
-  for at in reverse 0..@builds.size {
-    invariant @next_base() == if at > 0 { @builds[at - 1].base_for_next() } else { @landed }
-
-    if @builds[at].state is not :failed { return @builds[at].fault }
-  }
-
-  none
+  top = try @builds.last()
+  if top.state is :failed { top.base_fault } else { top.fault }
 }
 
 // Stacks a build that adds the unbuilt changes up to `end`. `run` is how it's going to go.
@@ -252,6 +248,7 @@ pub fn Queue.start(edit self, end: Size, now: Duration, run: Run) {
   fault = @next_fault(end)
   @builds.push_back(Build {
     base: proof_only(@next_base()),
+    base_fault: @next_base_fault(),
     first: @first_unbuilt(),
     end,
     fault,

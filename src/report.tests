@@ -72,7 +72,16 @@ fn distinct_forecast() -> Forecast {
     (Fate.unsettled, 1, 12m),
   ] {
     run = Run { duration, outcome: :passed }
-    build = Build { base: proof_only([]), first: 0, end: 1, fault: none, started: 0s, run }
+    build = Build {
+      base: proof_only([]),
+      base_fault: none,
+      first: 0,
+      end: 1,
+      fault: none,
+      started: 0s,
+      run,
+    }
+
     for _ in 0..builds { spent.charge(fate, build, now: duration) }
   }
 
