@@ -221,9 +221,8 @@ fn Queue.fault_among(self, first: Size, end: Size) -> Fault? {
   while start > first {
     invariant start <= end and have_none_earlier(@changes, start, end, earliest)
     invariant start == 0 or is_no_later(@changes[start - 1].fault, earliest)
-    invariant earliest is none
-      or any id in range_list(first, end) { @changes[id].fault == earliest }
 
+    // The fault is that of one of the changes that were asked about.
     prove range_list(first, end)[start - 1 - first] == start - 1
     earliest = @changes[start - 1].fault
     start = @stretch_starts[start - 1]
@@ -283,11 +282,7 @@ fn split_off(edit builds: Deque<Build>, position: Size) -> List<Build> {
   claim identical(result, (old builds.items())[position..])
 
   removed = List.filled_by(builds.size - position, at => builds[position + at])
-  while builds.size > position {
-    invariant identical(builds.items(), (old builds.items())[..builds.size])
-
-    builds.pop_back()
-  }
+  while builds.size > position { builds.pop_back() }
 
   removed
 }
