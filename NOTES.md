@@ -5,10 +5,21 @@
   a faulty one. Idle machines aren't counted as waste.
 - **Does a failed change get another try?** Here it doesn't, so one flake rejects a good change that
   was tested by itself. A team that reruns failed tests should give the flake chance after reruns.
+  It matters: with one rerun of a failed stage, the example's serial row would wrongly reject about
+  8 changes in place of 164. The reruns' own time would still be left out.
 - **May one build use several machines?** Here a build holds one machine, and runs its stages in
   turn. So serial testing gains nothing from a second machine.
 - **Are speculative builds discarded at the rejection, or sooner?** Here they go as soon as a build
   below them fails, which may be sooner, since they could never land after that.
+- **Should speculation have a limit on its depth?** Here every free machine starts a build, however
+  unlikely it is to land. With the example's stages, 60 changes an hour and 1,000 machines, 90 days
+  have 137 million canceled builds. With a backlog and unlimited machines, even a few days can take
+  many minutes to forecast. A limit would cut both the waste and the wait.
+- **May a batch start while the last is undecided?** Here it may not, so batches gain little from
+  more machines. The example's rows for 4 and for 64 are the same.
+- **Should the limit on changes follow the computer's memory?** Here it's a billion, which need about
+  90 GB, so a smaller scenario can still run out of memory. It also goes by the highest rate, so it
+  can refuse a rare burst over very many days, though that would fit.
 
 ## Rules that always hold
 1. A change lands only after a passing build of exactly the resulting set of changes.
@@ -31,6 +42,7 @@
   start. A build that finishes at the very end of the last day counts.
 - A build that's unsettled at the end counts toward `builds` and `hours`, but not toward `wasted`.
 - A faulty change counts as rightly rejected even if a flake failed its build first.
+- Hours are each rounded to a tenth, so the parts of `wasted` may add up to 0.1 more or less.
 - A percentile is the smallest time to land that covers at least that share of the landed changes.
 - A scenario is refused if its highest rate, kept up for all the days, would make over a billion
   changes, which wouldn't fit in memory. So that times fit the clock, a run or a period lasts at

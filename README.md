@@ -39,8 +39,11 @@ so try more days or other seeds before you trust a small difference.
 
     tmp/main examples/team.json --days 365 --batch-size 4 --seed 2
 
-It exits with 2 for a bad scenario or option, and with 3 if its output was lost. Ten million changes
-take about 4 seconds and 800 MB, for one machine count.
+It exits with 2 for a bad scenario or option, and with 3 if its report couldn't be written.
+
+Its time follows the number of changes and builds. Ten million of the example's changes take about 4
+seconds and 950 MB for one machine count, and 150 MB for each other count. Speculating on a backlog
+with thousands of machines can cancel billions of builds, which takes minutes or more.
 
 ## The scenario
 Copy [examples/team.json](examples/team.json), or pass `-` to read standard input. An unknown name
@@ -86,7 +89,8 @@ These are proved of the queue that all the strategies use:
   So a good change is rejected only if its own build flaked.
 
 These are proved of whole forecasts:
-- Every row is played on the same changes, with the strategy and machine count that it names.
+- Every row is played on the same changes, and is given the strategy and machine count that it names.
+  That the simulation then follows that strategy, with that many machines, is only tested.
 - The landed, rejected and waiting add up to all the changes, if those arrive by the last day's end.
   That invented changes do is only tested.
 - As many are rightly rejected as there were faulty changes among those decided.
@@ -94,9 +98,9 @@ These are proved of whole forecasts:
 - There are as many times to land as landed changes.
 
 The proofs stop at a forecast's counts, and don't cover how they're printed. They say nothing about
-a run that panics or never ends, or about how soon a change is decided. Of progress, it's only proved
-that each strategy asks for a build when changes are waiting and the queue has no builds, and that
-the queue acts on a finished bottom build when it's asked to.
+a run that panics or never ends, or about when a build finishes or a change is decided. Of progress,
+it's only proved that each strategy asks for a build when changes are waiting and the queue has no
+builds, and that the queue acts on a finished bottom build when it's asked to.
 
 That a requested build has a free machine and covers only waiting changes is checked on every call.
 The compiler keeps the program from using the clock, or any randomness that isn't seeded.
@@ -110,3 +114,4 @@ The rest is only tested:
 | The percentiles, and the figure in each column | Against the definition, and reports worked by hand |
 | Reading the scenario and options, with their defaults and limits | By examples. One runs the command for the report above, and compares the two |
 | That the same input gives the same forecast | By running it twice, on up to a million changes |
+| That its time follows the number of changes and builds | By timing it with up to 50,000 machines, and batches of up to a million |
