@@ -240,7 +240,7 @@ fn Queue.next_base_fault(self) -> Fault? {
 }
 
 // Stacks a build that adds the unbuilt changes up to `end`. `run` is how it's going to go.
-pub fn Queue.start(edit self, end: Size, now: Duration, run: Run) {
+pub fn Queue.start(edit self, end: Size, now: Duration, take run: Run) {
   require @can_start(), @first_unbuilt() < end <= @changes.size
   proved require run.is_possible_with(@next_fault(end))
 
@@ -259,7 +259,7 @@ pub fn Queue.start(edit self, end: Size, now: Duration, run: Run) {
 }
 
 // Ends a running build. If it failed, every build above it contains its changes and can never
-// land, so those are discarded and returned.
+// land, so those are discarded and returned, top first.
 pub fn Queue.finish(edit self, position: Size) -> List<Build> {
   require position < @builds.size, @builds[position].state is :running
 
@@ -275,14 +275,15 @@ pub fn Queue.finish(edit self, position: Size) -> List<Build> {
   discarded
 }
 
-// Removes and returns the builds from `position` up.
+// Removes and returns the builds from `position` up, top first.
 fn split_off(edit builds: Deque<Build>, position: Size) -> List<Build> {
   require position <= builds.size
   claim identical(builds.items(), (old builds.items())[..position])
-  claim identical(result, (old builds.items())[position..])
+  claim identical(result, (old builds.items())[position..].reversed())
 
-  removed = List.filled_by(builds.size - position, at => builds[position + at])
-  while builds.size > position { builds.pop_back() }
+  var removed = List<Build>()
+  removed.reserve(builds.size - position)
+  while builds.size > position and builds.pop_back() is some(build) { removed.push(build) }
 
   removed
 }

@@ -48,7 +48,7 @@ test "a build that passes early waits for those below it" {
 test "a rejected change's builds are discarded, even one that passed" {
   var queue = stack_of([failing, passing, passing])
   _ = queue.finish(1)
-  expect queue.finish(0).map(build => build.state) == [:passed, :running]
+  expect queue.finish(0).map(build => build.state) == [:running, :passed]
   queue.settle_all()
   expect queue.landed == [] and queue.rejected == [0]
   expect queue.builds.is_empty() and queue.busy_machines == 0

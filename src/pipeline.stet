@@ -13,13 +13,21 @@ pub data Stage is Json {
   spread_minutes: F64 = 0.0,   // A run takes up to this much less, or more.
   fault_chance: Chance = 0.0,  // that a change has a real fault which this stage catches
   flake_chance: Chance = 0.0,  // that one run of this stage fails for no reason
+  can_rerun: Bool = true,
 } where 0.0 <= spread_minutes < minutes, "spread_minutes must be at least 0, and below minutes"
 
 // A real fault, given as the position of the first stage that catches it.
 pub type Fault = Size
 
 pub type Outcome = passed | found_fault | flaked
-pub data Run { duration: Duration, outcome: Outcome }
+
+// How many times each stage of a build may run again after it fails.
+pub type RerunLimit = Int where 0 <= it <= 10
+
+// A second or later run of the stage at this position. Its times are from the start of the build.
+pub data Rerun { stage: Size, starts: Duration, ends: Duration }
+
+pub data Run { duration: Duration, outcome: Outcome, reruns: List<Rerun> = [] }
 
 pub fn Run.passes(self) -> Bool { @outcome is :passed }
 
@@ -36,21 +44,47 @@ pub spec fn can_flake(stages: [Stage]) -> Bool {
   any stage in stages { stage.flake_chance > 0.0 }
 }
 
-// Runs the stages in turn, and stops at the end of the first one that fails. `luck` and `attempt`
-// decide the flakes and durations, which are new for each attempt.
-pub fn run(stages: [Stage], fault: Fault?, luck: u64, attempt: Int = 0) -> Run {
+// No stage is rerun beyond its limit.
+pub spec fn are_within_limit(reruns: [Rerun], stages: [Stage], limit: Int) -> Bool {
+  every position, stage in stages {
+    reruns.count(rerun => rerun.stage == position) <= if stage.can_rerun { limit } else { 0 }
+  }
+}
+
+// Runs the stages in turn, and stops at the end of the first one whose last run fails. `luck` and
+// `attempt` decide the flakes and durations, which are new for each attempt.
+pub fn run(
+  stages: [Stage],
+  fault: Fault?,
+  luck: u64,
+  attempt: Int = 0,
+  rerun_limit: RerunLimit = 0,
+) -> Run {
   claim result.is_possible_with(fault)
   claim if result.outcome is :flaked { can_flake(stages) }
+  claim are_within_limit(result.reruns, stages, rerun_limit)
 
-  var rng = random.stream(luck, attempt), duration = 0s
+  var rng = random.stream(luck, attempt), duration = 0s, reruns = List<Rerun>()
   for position, stage in stages {
+    var reruns_left: Int = if stage.can_rerun { rerun_limit } else { 0 }
     duration += stage.draw_duration(edit rng)
-    if fault == position { return Run { duration, outcome: :found_fault } }
-    if rng.chance(stage.flake_chance) { return Run { duration, outcome: :flaked } }
+    while stage.draw_failure(fault == position, edit rng) is some(outcome) {
+      if reruns_left == 0 { return Run { duration, outcome, reruns } }
+
+      starts = duration
+      duration += stage.draw_duration(edit rng)
+      reruns.push(Rerun { stage: position, starts, ends: duration })
+      reruns_left -= 1
+    }
   }
 
   if fault is not none { panic("a fault belongs to one of the stages") }
-  Run { duration, outcome: :passed }
+  Run { duration, outcome: :passed, reruns }
+}
+
+// How one run of this stage fails, or none if it passes.
+fn Stage.draw_failure(self, has_fault: Bool, edit rng: random.Rng) -> Outcome? {
+  if has_fault { :found_fault } else if rng.chance(@flake_chance) { :flaked } else { none }
 }
 
 // This rounds up to the clock's next tick, so that every build takes some time.

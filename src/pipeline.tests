@@ -4,8 +4,8 @@ const steady: List<Stage> = [
   Stage { minutes: 0.5 },
 ]
 
-fn many_runs(stages: [Stage]) -> List<Run> {
-  List.filled_by(10_000, index => run(stages, none, 1, index))
+fn many_runs(stages: [Stage], rerun_limit: RerunLimit = 0) -> List<Run> {
+  List.filled_by(10_000, index => run(stages, none, 1, index, rerun_limit))
 }
 
 test "a build stops at the stage that catches its fault" (luck: u64) {
@@ -41,4 +41,44 @@ test "durations fill the spread evenly" {
 
 test "the shortest stage still takes time" {
   expect run([Stage { minutes: 1e-300 }], none, 1).duration == 1us
+}
+
+test "a real fault uses all of its stage's reruns" (luck: u64, rerun_limit: RerunLimit) {
+  expect run(steady, 1, luck, 0, rerun_limit) == Run {
+    duration: 12m + rerun_limit * 10m,
+    outcome: :found_fault,
+    reruns: List.filled_by(rerun_limit, turn => Rerun {
+      stage: 1,
+      starts: 12m + turn * 10m,
+      ends: 22m + turn * 10m,
+    }),
+  }
+}
+
+test "a build that passes without reruns is the same with them" (luck: u64, limit: RerunLimit) {
+  stages = List.filled(3, Stage { minutes: 5.0, spread_minutes: 4.0, flake_chance: 0.1 })
+  plain = run(stages, none, luck)
+  if plain.passes() { expect run(stages, none, luck, 0, limit) == plain }
+}
+
+test "a stage that can't be rerun fails at its first run" (luck: u64, limit: RerunLimit) {
+  stages = [Stage { minutes: 2.0, flake_chance: 1.0, can_rerun: false }]
+  expect run(stages, none, luck, 0, limit) == Run { duration: 2m, outcome: :flaked }
+  expect run(stages, 0, luck, 0, limit) == Run { duration: 2m, outcome: :found_fault }
+}
+
+test "each stage has the full limit, and each run its own flake" {
+  runs = many_runs(List.filled(2, Stage { minutes: 1.0, flake_chance: 0.5 }), 2)
+  expect runs.map(each => each.reruns.size).max() == 4
+
+  // A stage passes 7 times in 8. The margin is four standard deviations.
+  expect (runs.count(each => each.passes()) - 7656).abs() < 170
+}
+
+test "each run of a stage has its own time" {
+  stages = [Stage { minutes: 10.0, spread_minutes: 4.0 }]
+  reruns = run(stages, 0, 1, 0, 10).reruns
+  times = reruns.map(rerun => rerun.ends - rerun.starts) + [reruns[0].starts]
+  expect times.all(time => 6m <= time <= 14m)
+  expect Set.of(times.map(time => time.micros())).size == 11
 }
