@@ -1,18 +1,26 @@
 // Compares the simulation with a slow model, in which each build lists all that it contains, and
 // which checks the brief's rules as it goes. The model calls none of the program's functions.
 import random
-import ./pipeline { Stage }
+import ./pipeline { RerunLimit, Stage }
 import ./simulation { World }
 import ./strategy { Strategy }
 import ./usage { Fate }
 import ./workload { Change }
 
-type Job { group: List<Int>, contents: Set<Int>, started: Duration, ends: Duration, passes: Bool }
+type Job {
+  group: List<Int>,
+  contents: Set<Int>,
+  started: Duration,
+  ends: Duration,
+  passes: Bool,
+  reruns: List<(Duration, Duration)> = [],  // when each starts and ends
+}
 
 type Model {
   world: World,
   strategy: Strategy,
   machines: Int,
+  rerun_limit: Int,
   now: Duration = 0s,
   waiting: List<Int> = [],
   landed: List<Int> = [],
@@ -22,6 +30,7 @@ type Model {
   last_changes: List<Int> = [],  // of every job that was ever started
   times_to_land: List<Duration> = [],
   spent: List<(Fate, Duration)> = [],
+  rerunning: Duration = 0s,
 }
 
 fn Model.play(edit self) {
@@ -48,6 +57,7 @@ fn Model.is_good(self, id: Int) -> Bool { @world.changes[id].fault is none }
 
 fn Model.charge(edit self, fate: Fate, job: Job) {
   @spent.push((fate, min(job.ends, @now) - job.started))
+  for (starts, ends) in job.reruns { @rerunning += min(ends, @now) - min(starts, @now) }
 }
 
 fn Model.cancel_jobs(edit self) {
@@ -109,10 +119,18 @@ fn Model.new_job(self, group: [Int], take contents: Set<Int>) -> Job {
   var rng = random.stream(@world.changes[last].luck, @last_changes.count(id => id == last))
   var job = Job { group, contents, started: @now, ends: @now, passes: true }
   for position, stage in @world.stages {
-    minutes = stage.minutes + stage.spread_minutes * (2.0 * rng.float() - 1.0)
-    job.ends += ((minutes * 60e6).ceil().to_int() else panic("stages are short")) * 1us
     is_broken = job.contents.any(id => @world.changes[id].fault == position)
-    if is_broken or rng.chance(stage.flake_chance) { return Job { ..job, passes: false } }
+    most_runs = if stage.can_rerun { 1 + @rerun_limit } else { 1 }
+    for number in 1..=most_runs {
+      starts = job.ends
+      minutes = stage.minutes + stage.spread_minutes * (2.0 * rng.float() - 1.0)
+      job.ends += ((minutes * 60e6).ceil().to_int() else panic("stages are short")) * 1us
+      if number > 1 { job.reruns.push((starts, job.ends)) }
+      job.passes = not is_broken and not rng.chance(stage.flake_chance)
+      if job.passes { break }
+    }
+
+    if not job.passes { break }
   }
 
   job
@@ -133,6 +151,7 @@ fn small_world(seed: Int, pace: Few, is_flaky: Bool, has_spread: Bool) -> World 
     minutes,
     spread_minutes: if has_spread { minutes * 0.9 } else { 0.0 },
     flake_chance: if is_flaky { 0.1 } else { 0.0 },
+    can_rerun: rng.chance(0.7),
   })
 
   World { changes, stages, ends: arrived + rng.below(120) * 1m }
@@ -145,20 +164,23 @@ test "the simulation matches the model" (
   has_spread: Bool,
   few_machines: Few,
   batch_size: Few,
+  any_limit: RerunLimit,
 ) {
   world = small_world(seed, pace, is_flaky, has_spread)
   machines = each(few_machines, world.changes.size)
+  rerun_limit = each(0, 1, any_limit)
   for chosen in [Strategy.serial, :batched(batch_size), :speculative] {
-    var model = Model { world, strategy: chosen, machines }
+    var model = Model { world, strategy: chosen, machines, rerun_limit }
     model.play()
 
-    forecast = simulation.play(world, chosen, machines)
+    forecast = simulation.play(world, chosen, machines, rerun_limit)
     expect forecast.times_to_land == model.times_to_land
     expect forecast.landed == model.landed.size and forecast.waiting == model.waiting.size
     expect forecast.wrongly_rejected == model.rejected.count(id => model.is_good(id))
     expect forecast.rightly_rejected == model.rejected.count(id => not model.is_good(id))
     expect forecast.oldest_wait
       == model.waiting.map(id => world.ends - world.changes[id].arrived).max()
+    expect forecast.usage.rerunning_hours() == F64(model.rerunning.micros()) / 3600e6
     for fate in Fate.all {
       micros = model.spent.filter(entry => entry.0 == fate).map(entry => entry.1.micros())
       expect forecast.usage.builds(fate) == micros.size

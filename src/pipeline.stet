@@ -31,6 +31,16 @@ pub data Run { duration: Duration, outcome: Outcome, reruns: List<Rerun> = [] }
 
 pub fn Run.passes(self) -> Bool { @outcome is :passed }
 
+// The time that has gone on reruns, once the build has run for this long.
+pub fn Run.time_rerunning(self, elapsed: Duration) -> Duration {
+  var total = 0s
+  for rerun in @reruns {
+    if rerun.starts < elapsed { total += min(rerun.ends, elapsed) - rerun.starts }
+  }
+
+  total
+}
+
 // Whether a build with this fault could go this way. Any build can flake.
 pub spec fn Run.is_possible_with(self, fault: Fault?) -> Bool {
   match @outcome {

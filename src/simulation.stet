@@ -1,6 +1,6 @@
 // Plays changes through a queue, by jumping from each arrival or end of a build to the next.
 import ./merge_queue { Machines, Queue, count_faulty }
-import ./pipeline { Stage, can_flake }
+import ./pipeline { RerunLimit, Stage, can_flake }
 import ./strategy { Planner, Strategy }
 import ./timetable { Timetable }
 import ./usage { Usage, fate_of_settled }
@@ -24,6 +24,7 @@ spec fn Forecast.decided(self) -> Int { @landed + @rightly_rejected + @wrongly_r
 type Simulation {
   queue: Queue,
   planner: Planner,
+  rerun_limit: RerunLimit,
   timetable: Timetable = Timetable(),
   now: Duration = 0s,
   attempts: List<Int> = [],  // for each change, how many builds have had it as their last
@@ -32,7 +33,12 @@ type Simulation {
 }
   claim @times_to_land.size == @queue.landed.size
 
-pub fn play(world: World, strategy: Strategy, machines: Machines) -> Forecast {
+pub fn play(
+  world: World,
+  strategy: Strategy,
+  machines: Machines,
+  rerun_limit: RerunLimit = 0,
+) -> Forecast {
   // No change is lost, or counted twice.
   claim if world.changes.all(change => change.arrived <= world.ends) {
     result.decided() + result.waiting == world.changes.size
@@ -48,7 +54,7 @@ pub fn play(world: World, strategy: Strategy, machines: Machines) -> Forecast {
   // Without flakes, no good change is rejected.
   claim if not can_flake(world.stages) { result.wrongly_rejected == 0 }
 
-  var simulation = Simulation { queue: Queue(machines), planner: Planner(strategy) }
+  var simulation = Simulation { queue: Queue(machines), planner: Planner(strategy), rerun_limit }
   while simulation.next_event(world) is some(time) and time <= world.ends {
     invariant simulation.queue.changes.is_prefix_of(world.changes)
     invariant if not can_flake(world.stages) { simulation.queue.is_free_of_flakes() }
@@ -122,7 +128,7 @@ fn Simulation.start_builds(edit self, world: World) {
     // Luck goes with the change, so that strategies meet the same flakes where they can.
     last = end - 1
     luck = @queue.changes[last].luck
-    run = pipeline.run(world.stages, @queue.next_fault(end), luck, @attempts[last])
+    run = pipeline.run(world.stages, @queue.next_fault(end), luck, @attempts[last], @rerun_limit)
     @attempts[last] += 1
     @queue.start(end, @now, run)
     @timetable.add_newest(@queue)

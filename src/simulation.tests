@@ -92,3 +92,19 @@ test "a build that's running at the end is charged for its time so far" {
   expect builds_and_minutes(spent, :unsettled) == (1, 6.0)
   expect spent.total_hours() == 0.1 and spent.wasted_hours() == 0.0
 }
+
+test "nothing is discarded until a stage's last run fails" {
+  // The first build fails at 4m, 8m and 12m. The second has its fault, and has rerun for 7m by
+  // then.
+  forecast = play(world_of([(0m, 0), (1m, none)]), :speculative, 2, rerun_limit: 2)
+  expect forecast.times_to_land == [21m]
+  expect builds_and_minutes(forecast.usage, :caught) == (1, 12.0)
+  expect builds_and_minutes(forecast.usage, :canceled) == (1, 11.0)
+  expect forecast.usage.rerunning_hours() == 0.25
+}
+
+test "a build that's running at the end is charged for its reruns so far" {
+  (ends, minutes) = each((3m, 0.0), (4m, 0.0), (7m, 3.0), (10m, 6.0))
+  spent = play(world_of([(0m, 0)], ends), :serial, 1, rerun_limit: 2).usage
+  expect spent.rerunning_hours() == minutes / 60.0
+}

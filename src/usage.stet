@@ -20,7 +20,7 @@ pub fn fate_of_settled(build: Build) -> Fate {
 // The time of many machines can add up to more than a Duration holds.
 type Total { builds: Int = 0, micros: i128 = 0 }
 
-pub type Usage { by_fate: List<Total> }
+pub type Usage { by_fate: List<Total>, rerunning_micros: i128 = 0 }
 
 pub fn Usage.new() -> Usage { Usage { by_fate: List.filled(Fate.all.size, Total {}) } }
 
@@ -30,6 +30,7 @@ pub fn Usage.charge(edit self, fate: Fate, build: Build, now: Duration) {
   edit total = @by_fate[Int(fate)]
   total.builds += 1
   total.micros += time.micros()
+  @rerunning_micros += build.run.time_rerunning(time).micros()
 }
 
 pub fn Usage.builds(self, fate: Fate) -> Int { @by_fate[Int(fate)].builds }
@@ -37,6 +38,9 @@ pub fn Usage.hours(self, fate: Fate) -> F64 { F64(@by_fate[Int(fate)].micros) / 
 
 pub fn Usage.total_builds(self) -> Int { Fate.all.sum(fate => @builds(fate)) }
 pub fn Usage.total_hours(self) -> F64 { Fate.all.sum(fate => @hours(fate)) }
+
+// These are part of the total, whatever came of their builds.
+pub fn Usage.rerunning_hours(self) -> F64 { F64(@rerunning_micros) / 3600e6 }
 
 pub fn Usage.wasted_hours(self) -> F64 {
   Fate.all.filter(fate => fate.is_wasted).sum(fate => @hours(fate))
