@@ -1,18 +1,25 @@
 // Sets forecasts side by side, as text.
 import unicode
+import ./pipeline { RerunLimit }
 import ./simulation { Forecast, World }
 import ./strategy { Strategy }
 
-pub data Row { strategy: Strategy, machines: Int, forecast: Forecast }
+pub data Row { strategy: Strategy, machines: Int, rerun_limit: RerunLimit = 0, forecast: Forecast }
 
 type Percent = Int where 1 <= it <= 100
 
-pub fn render(world: World, rows: [Row]) -> Text {
+pub fn render(world: World, rows: [Row], shows_reruns: Bool = false) -> Text {
   sections = [
     summary(world),
-    titled_table("Time to land", time_headings, rows, time_cells),
-    titled_table("Changes", change_headings, rows, change_cells),
-    titled_table("Builds and machine hours", machine_headings, rows, machine_cells),
+    titled_table("Time to land", time_headings, rows, shows_reruns, time_cells),
+    titled_table("Changes", change_headings, rows, shows_reruns, change_cells),
+    titled_table(
+      "Builds and machine hours",
+      machine_headings(shows_reruns),
+      rows,
+      shows_reruns,
+      forecast => machine_cells(forecast, shows_reruns),
+    ),
   ]
   sections.join("\n")
 }
@@ -40,20 +47,25 @@ fn change_cells(forecast: Forecast) -> List<Text> {
   counts.map(count => count.with_commas())
 }
 
-const machine_headings: List<Text> = [
-  "builds", "canceled", "hours", "wasted", "= canceled", "+ split", "+ flaked",
-]
+fn machine_headings(shows_reruns: Bool) -> List<Text> {
+  var headings: List<Text> = [
+    "builds", "canceled", "hours", "wasted", "= canceled", "+ split", "+ flaked",
+  ]
+  if shows_reruns { headings.push("rerunning") }
+  headings
+}
 
-fn machine_cells(forecast: Forecast) -> List<Text> {
+fn machine_cells(forecast: Forecast, shows_reruns: Bool) -> List<Text> {
   usage = forecast.usage
   builds = [usage.total_builds(), usage.builds(:canceled)]
-  hours = [
+  var hours: List<F64> = [
     usage.total_hours(),
     usage.wasted_hours(),
     usage.hours(:canceled),
     usage.hours(:split),
     usage.hours(:flaked),
   ]
+  if shows_reruns { hours.push(usage.rerunning_hours()) }
   builds.map(count => count.with_commas()) + hours.map(amount => "{amount.to_fixed(1)}h")
 }
 
@@ -61,16 +73,19 @@ fn titled_table(
   title: Str,
   headings: [Text],
   rows: [Row],
+  shows_reruns: Bool,
   cells: fn(Forecast) -> List<Text>,
 ) -> Text {
   var header: List<Text> = ["strategy", "machines"]
+  if shows_reruns { header.push("reruns") }
   header.extend(headings)
   alignments =
     List<unicode.Align>.filled_by(header.size, at => if at == 0 { :left } else { :right })
 
   var lines: List<List<Text>> = [header]
   for row in rows {
-    labels: List<Text> = [strategy_text(row.strategy), row.machines.with_commas()]
+    var labels: List<Text> = [strategy_text(row.strategy), row.machines.with_commas()]
+    if shows_reruns { labels.push("{row.rerun_limit}") }
     lines.push(labels + cells(row.forecast))
   }
 

@@ -1,7 +1,7 @@
 // What a team supplies, and the comparison that's made from it.
 import json { Json }
 import ./merge_queue { Machines }
-import ./pipeline { Stage }
+import ./pipeline { RerunLimit, Stage }
 import ./report { Row }
 import ./simulation { World }
 import ./strategy { BatchSize, Strategy }
@@ -9,8 +9,16 @@ import ./workload { Days, Schedule }
 
 pub type Stages = List<Stage> where it.size > 0, "needs at least one stage"
 pub type MachineCounts = List<Machines> where it.size > 0, "needs at least one count"
+pub type RerunLimits = List<RerunLimit> where it.size > 0, "needs at least one limit"
 
-pub data Scenario is Json { arrivals: Schedule, stages: Stages, machines: MachineCounts }
+pub data Scenario {
+  arrivals: Schedule,
+  stages: Stages,
+  machines: MachineCounts,
+  reruns: RerunLimits? = none,
+}
+
+Scenario is Json { null_is_none = false }
 
 // This many changes would need about 100 GB, so a mistyped rate is refused before it fills memory.
 const max_changes = 1e9
@@ -41,24 +49,41 @@ pub fn Scenario.invent_world(self, days: Days, seed: Int) -> World {
 }
 
 // Serial testing can only use one machine, so it's played once.
-pub fn compare(world: World, machine_counts: [Machines], batch_size: BatchSize) -> List<Row> {
-  claim result.size == 1 + 2 * machine_counts.size
+pub fn compare(
+  world: World,
+  machine_counts: [Machines],
+  batch_size: BatchSize,
+  rerun_limits: [RerunLimit] = [0],
+) -> List<Row> {
+  claim result.size == (1 + 2 * machine_counts.size) * rerun_limits.size
 
   // Every strategy gets the same changes.
   claim every row in result {
-    row.forecast == simulation.play(world, row.strategy, row.machines)
+    row.forecast == simulation.play(world, row.strategy, row.machines, row.rerun_limit)
   }
 
-  var rows: List<Row> = [play_row(world, :serial, 1)]
+  var rows = play_rows(world, :serial, 1, rerun_limits)
   for turn, chosen in [Strategy.batched(batch_size), :speculative] {
-    invariant rows.size == 1 + turn * machine_counts.size
+    invariant rows.size == (1 + turn * machine_counts.size) * rerun_limits.size
 
-    for machines in machine_counts { rows.push(play_row(world, chosen, machines)) }
+    for machines in machine_counts {
+      rows.append(play_rows(world, chosen, machines, rerun_limits))
+    }
   }
 
   rows
 }
 
-fn play_row(world: World, strategy: Strategy, machines: Machines) -> Row {
-  Row { strategy, machines, forecast: simulation.play(world, strategy, machines) }
+fn play_rows(
+  world: World,
+  strategy: Strategy,
+  machines: Machines,
+  rerun_limits: [RerunLimit],
+) -> List<Row> {
+  rerun_limits.map(rerun_limit => Row {
+    strategy,
+    machines,
+    rerun_limit,
+    forecast: simulation.play(world, strategy, machines, rerun_limit),
+  })
 }

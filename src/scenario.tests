@@ -23,6 +23,11 @@ expect refused_at(`{"minutes": 9}`, "") == "stages"
 expect refused_at("5", "0") == "machines[1]"
 expect refused_at("3, 5", "") == "machines"
 
+expect refused_at("5]", `5], "reruns": [10, 0, 0]`) is none
+expect refused_at("5]", `5], "reruns": ` + each("[]", "2", "null")) == "reruns"
+expect refused_at("5]", `5], "reruns": ` + each("[-1]", "[11]", "[1.5]", `["1"]`)) == "reruns[0]"
+expect refused_at("9", `9, "can_rerun": ` + each("0", `"no"`, "null")) == "stages[0].can_rerun"
+
 expect parse(smallest.replace("2", "1e300")).invent_world(1, 1) fails TooManyChanges {}
 
 // The first period fills both days, so the second counts toward the limit but makes no changes.
@@ -39,6 +44,7 @@ test "what's left out has the README's default" {
   expect team.arrivals == [Period { hours: 24, per_hour: 2.0 }]
   expect team.stages
     == [Stage { minutes: 9.0, spread_minutes: 0.0, fault_chance: 0.0, flake_chance: 0.0 }]
+  expect team.stages[0].can_rerun and team.reruns is none
 }
 
 test "each strategy is played on each machine count, with all the changes" (seed: Int) {
