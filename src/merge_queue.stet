@@ -1,9 +1,10 @@
 // The merge queue, whose rules hold whichever strategy drives it.
 //
-// A change's id is its place in the order of arrival, and changes are decided in that order. Builds
-// form a stack. Each adds the next few waiting changes to a base, which is the landed changes and
-// those of every build below it that hasn't failed. Only the bottom build can decide anything, and
-// by then its base is just what has landed.
+// A change's id counts those that arrived before it. Each time that it joins the queue it gets the
+// next place in line, and changes are decided in the order of their places. Builds form a stack.
+// Each adds the next few waiting changes to a base, which is the landed changes and those of every
+// build below it that hasn't failed. Only the bottom build can decide anything, and by then its
+// base is just what has landed.
 import ./pipeline { Fault, Run }
 import ./workload { Change }
 
@@ -13,7 +14,8 @@ pub type State = running | passed | failed
 pub data Build {
   base: ProofOnly<List<Int>>,
   base_fault: Fault?,  // the earliest fault in the base
-  first: Size,         // It adds the changes first..end.
+  added: ProofOnly<List<Int>>,
+  first: Size,  // It adds the changes in the places first..end.
   end: Size,
   fault: Fault?,  // the earliest fault in the base or in the added changes
   started: Duration,
@@ -25,7 +27,7 @@ pub fn Build.is_failed_batch(self) -> Bool { @state is :failed and @end - @first
 pub fn Build.finishes(self) -> Duration { @started + @run.duration }
 
 // Every change that the build tests.
-pub spec fn Build.contents(self) -> [Int] { @base + range_list(@first, @end) }
+pub spec fn Build.contents(self) -> [Int] { @base + @added }
 
 spec fn Build.base_for_next(self) -> [Int] {
   if @state is :failed { @base } else { @contents() }
@@ -38,27 +40,33 @@ spec fn Build.is_stacked_on(self, below: Build) -> Bool {
 pub type Queue {
   pub readonly machines: Machines,
   pub readonly changes: List<Change> = [],  // all that have arrived
+  pub readonly line: List<Int> = [],        // the change in each place, decided or not
   pub readonly landed: List<Int> = [],
-  pub readonly rejected: List<Int> = [],
-  pub readonly first_waiting: Size = 0,
-  pub readonly builds: Deque<Build> = Deque(),  // bottom first
-  pub readonly settled_builds: Int = 0,         // how many have left from the bottom
+  pub readonly rightly_rejected: List<Int> = [],
+  pub readonly wrongly_rejected: Deque<Int> = Deque(),  // in the order of their rejection
+  pub readonly first_waiting: Size = 0,                 // the first place that isn't decided
+  pub readonly builds: Deque<Build> = Deque(),          // bottom first
+  pub readonly settled_builds: Int = 0,                 // how many have left from the bottom
   pub readonly busy_machines: Size = 0,
 
-  // A change's stretch is it and those just before it that have no earlier fault than it has.
+  // A place's stretch is it and those just before it that have no earlier fault than it has.
   stretch_starts: List<Size> = [],
 }
   // Running builds never outnumber machines.
   claim @builds.count(build => build.state is :running) == @busy_machines <= @machines
 
-  // Each change is landed, rejected or waiting, and only one of those.
-  claim @landed.size + @rejected.size == @first_waiting <= @changes.size
-  claim every id in 0..@first_waiting { @landed.has(id) != @rejected.has(id) }
-  claim every id in @landed { 0 <= id < @first_waiting }
-  claim every id in @rejected { 0 <= id < @first_waiting }
+  // Each change is landed, rejected or waiting. It's only one of those, and only once.
+  claim @first_waiting <= @line.size
+  claim every id in @line { 0 <= id < @changes.size }
+  claim @landed.size + @rejected().size + @waiting().size == @changes.size
+  claim every id: Int {
+    @landed.count_of(id) + @rejected().count_of(id) + @waiting().count_of(id)
+      == Int(0 <= id < @changes.size)
+  }
 
   // Each build adds some waiting changes, and begins where the one below it ends.
-  claim every build in @builds { @first_waiting <= build.first < build.end <= @changes.size }
+  claim every build in @builds { @first_waiting <= build.first < build.end <= @line.size }
+  claim every build in @builds { build.added == @line[build.first..build.end] }
   claim if @builds.size > 0 {
     @builds[0].first == @first_waiting and @builds[0].base == @landed
   }
@@ -66,7 +74,7 @@ pub type Queue {
 
   // No build contains a rejected change.
   claim every build in @builds {
-    every id in build.contents() { not @rejected.has(id) }
+    every id in build.contents() { not @rejected().has(id) }
   }
 
   // A build's fault is the earliest of those in its contents, so it has no other change's.
@@ -74,9 +82,9 @@ pub type Queue {
   claim every build in @builds { is_earliest_fault(build.base_fault, @changes, build.base) }
   claim every build in @builds { build.run.is_possible_with(build.fault) }
 
-  // Each change's stretch is recorded.
-  claim @stretch_starts.size == @changes.size
-  claim every id in 0..@changes.size { is_stretch(@changes, @stretch_starts[id], id) }
+  // Each place's stretch is recorded.
+  claim @stretch_starts.size == @line.size
+  claim every place in 0..@line.size { is_stretch(@changes, @line, @stretch_starts[place], place) }
 
   // A build ends as its run says, and can't pass if it adds a faulty change. So none of those
   // lands.
@@ -84,21 +92,23 @@ pub type Queue {
     build.state is :running or (build.state is :passed) == build.run.passes()
   }
   claim every build in @builds {
-    if build.run.passes() { are_good(@changes, build.first, build.end) }
+    if build.run.passes() { are_good(@changes, build.added) }
   }
-  claim every id in @landed { @changes[id].fault is none }
-  claim @rejected.count(id => @changes[id].fault is not none)
-    == count_faulty(@changes[..@first_waiting])
+  claim are_good(@changes, @landed)
+
+  // Just the faulty changes are rightly rejected.
+  claim are_good(@changes, @wrongly_rejected.items())
+  claim every id in @rightly_rejected { fault_of(@changes, id) is not none }
 
   claim every method { (old @changes).is_prefix_of(@changes) }
   claim every method { lands_only_what_passed(old self, self) }
   claim every method { rejects_only_what_failed_alone(old self, self) }
   claim every method { loses_good_changes_only_to_flakes(old self, self) }
 
-pub spec fn are_good(changes: [Change], first: Int, end: Int) -> Bool {
-  every id in 0..changes.size {
-    if first <= id < end { changes[id].fault is none }
-  }
+pub spec fn fault_of(changes: [Change], id: Int) -> Fault? { changes.get(id)?.fault }
+
+pub spec fn are_good(changes: [Change], ids: [Int]) -> Bool {
+  every id in ids { 0 <= id < changes.size and changes[id].fault is none }
 }
 
 pub spec fn count_faulty(changes: [Change]) -> Int {
@@ -113,15 +123,22 @@ pub spec fn is_earliest_fault(fault: Fault?, changes: [Change], ids: [Int]) -> B
 }
 
 // A stretch goes back as far as it can, to just after an earlier fault.
-spec fn is_stretch(changes: [Change], start: Int, id: Int) -> Bool {
-  0 <= start <= id < changes.size
-    and have_none_earlier(changes, start, id, changes[id].fault)
-    and (start == 0 or not is_no_later(changes[id].fault, changes[start - 1].fault))
+spec fn is_stretch(changes: [Change], line: [Int], start: Int, place: Int) -> Bool {
+  0 <= start <= place < line.size
+    and have_none_earlier(changes, line, start, place, fault_of(changes, line[place]))
+    and (start == 0
+      or not is_no_later(fault_of(changes, line[place]), fault_of(changes, line[start - 1])))
 }
 
-spec fn have_none_earlier(changes: [Change], first: Int, end: Int, fault: Fault?) -> Bool {
-  every id in 0..changes.size {
-    if first <= id < end { is_no_later(fault, changes[id].fault) }
+spec fn have_none_earlier(
+  changes: [Change],
+  line: [Int],
+  first: Int,
+  end: Int,
+  fault: Fault?,
+) -> Bool {
+  every place in 0..line.size {
+    if first <= place < end { is_no_later(fault, fault_of(changes, line[place])) }
   }
 }
 
@@ -139,44 +156,56 @@ spec fn lands_only_what_passed(before: Queue, after: Queue) -> Bool {
 
 // A change is rejected only after a failing build of just the landed changes and itself.
 spec fn rejects_only_what_failed_alone(before: Queue, after: Queue) -> Bool {
-  id = before.first_waiting
-  after.rejected == before.rejected
-    or (after.rejected == before.rejected + [id]
-      and before.builds.first() is some(build)
-      and build.state is :failed
-      and build.contents() == before.landed + [id])
+  every id in after.rejected() {
+    before.rejected().has(id)
+      or (before.line.get(before.first_waiting) == id
+        and before.builds.first() is some(build)
+        and build.state is :failed
+        and build.contents() == before.landed + [id])
+  }
 }
 
 // Nobody is blamed for another's fault.
 spec fn loses_good_changes_only_to_flakes(before: Queue, after: Queue) -> Bool {
-  every id in after.rejected {
-    before.rejected.has(id)
-      or after.changes[id].fault is not none
+  every id in after.rejected() {
+    before.rejected().has(id)
+      or fault_of(after.changes, id) is not none
       or (before.builds.first() is some(build) and build.run.outcome is :flaked)
   }
 }
 
+pub spec fn Queue.rejected(self) -> [Int] { @rightly_rejected + @wrongly_rejected.items() }
+
 // No build in the queue flakes, and no good change has been rejected.
 pub spec fn Queue.is_free_of_flakes(self) -> Bool {
-  (every build in @builds { build.run.outcome is not :flaked })
-    and every id in @rejected { @changes[id].fault is not none }
+  (every build in @builds { build.run.outcome is not :flaked }) and @wrongly_rejected.size == 0
 }
 
 pub fn Queue.new(machines: Machines) -> Queue { Queue { machines } }
 
+pub fn Queue.waiting(self) -> [Int] { @line[@first_waiting..] }
+
 pub fn Queue.arrive(edit self, change: Change) {
   claim @changes == old @changes + [change]
 
-  var start = @changes.size
-  while start > 0 and not is_earlier(@changes[start - 1].fault, change.fault) {
-    invariant have_none_earlier(@changes, start, @changes.size, change.fault)
+  @stretch_starts.push(@next_stretch_start(change.fault))
+  @line.push(@changes.size)
+  @changes.push(change)
+}
+
+// Where the stretch of the next place would start, if a change with this fault took it.
+fn Queue.next_stretch_start(self, fault: Fault?) -> Size {
+  var start = @line.size
+  while start > 0 and not is_earlier(@fault_at(start - 1), fault) {
+    invariant have_none_earlier(@changes, @line, start, @line.size, fault)
 
     start = @stretch_starts[start - 1]
   }
 
-  @changes.push(change)
-  @stretch_starts.push(start)
+  start
 }
+
+fn Queue.fault_at(self, place: Size) -> Fault? { @changes[@line[place]].fault }
 
 // Any fault is earlier than none.
 fn is_earlier(fault: Fault?, other: Fault?) -> Bool {
@@ -185,13 +214,13 @@ fn is_earlier(fault: Fault?, other: Fault?) -> Bool {
   stage < other_stage
 }
 
-// The oldest waiting change that no build has added.
+// The place of the first waiting change that no build has added.
 pub fn Queue.first_unbuilt(self) -> Size { @builds.last()?.end else @first_waiting }
 
 // A failed batch is going to be split, so anything stacked on it would be thrown away.
 pub fn Queue.can_start(self) -> Bool {
   is_blocked = @builds.last() is some(top) and top.is_failed_batch()
-  @busy_machines < @machines and @first_unbuilt() < @changes.size and not is_blocked
+  @busy_machines < @machines and @first_unbuilt() < @line.size and not is_blocked
 }
 
 // What the next build would be stacked on.
@@ -201,9 +230,9 @@ pub spec fn Queue.next_base(self) -> [Int] {
 
 // The earliest fault that the next build would contain, if it added the changes up to `end`.
 pub fn Queue.next_fault(self, end: Size) -> Fault? {
-  require end <= @changes.size
-  claim if result is none { are_good(@changes, @first_unbuilt(), end) }
-  claim is_earliest_fault(result, @changes, @next_base() + range_list(@first_unbuilt(), end))
+  require @first_unbuilt() <= end <= @line.size
+  claim if result is none { are_good(@changes, @line[@first_unbuilt()..end]) }
+  claim is_earliest_fault(result, @changes, @next_base() + @line[@first_unbuilt()..end])
 
   in_base = @next_base_fault()
   added = @fault_among(@first_unbuilt(), end)
@@ -213,18 +242,18 @@ pub fn Queue.next_fault(self, end: Size) -> Fault? {
 // A large part of a batch may start many times, so this goes back a stretch at a time. Each has an
 // earlier fault than the last, so there's at most one for each stage, and one with no fault.
 fn Queue.fault_among(self, first: Size, end: Size) -> Fault? {
-  require end <= @changes.size
-  claim if result is none { are_good(@changes, first, end) }
-  claim is_earliest_fault(result, @changes, range_list(first, end))
+  require first <= end <= @line.size
+  claim if result is none { are_good(@changes, @line[first..end]) }
+  claim is_earliest_fault(result, @changes, @line[first..end])
 
   var earliest: Fault? = none, start = end
   while start > first {
-    invariant start <= end and have_none_earlier(@changes, start, end, earliest)
-    invariant start == 0 or is_no_later(@changes[start - 1].fault, earliest)
+    invariant start <= end and have_none_earlier(@changes, @line, start, end, earliest)
+    invariant start == 0 or is_no_later(@fault_at(start - 1), earliest)
 
     // The fault is that of one of the changes that were asked about.
-    prove range_list(first, end)[start - 1 - first] == start - 1
-    earliest = @changes[start - 1].fault
+    prove @line[first..end][start - 1 - first] == @line[start - 1]
+    earliest = @fault_at(start - 1)
     start = @stretch_starts[start - 1]
   }
 
@@ -241,13 +270,14 @@ fn Queue.next_base_fault(self) -> Fault? {
 
 // Stacks a build that adds the unbuilt changes up to `end`. `run` is how it's going to go.
 pub fn Queue.start(edit self, end: Size, now: Duration, take run: Run) {
-  require @can_start(), @first_unbuilt() < end <= @changes.size
+  require @can_start(), @first_unbuilt() < end <= @line.size
   proved require run.is_possible_with(@next_fault(end))
 
   fault = @next_fault(end)
   @builds.push_back(Build {
     base: proof_only(@next_base()),
     base_fault: @next_base_fault(),
+    added: proof_only(@line[@first_unbuilt()..end]),
     first: @first_unbuilt(),
     end,
     fault,
@@ -295,7 +325,7 @@ pub fn Queue.settle(edit self) -> Build? {
   claim (result is not none) == (old @builds.size > 0 and old @builds[0].state is not :running)
   claim if result is some(build) and build.state is :passed { @landed == build.contents() }
   claim if result is some(build) and build.state is :failed and build.end == build.first + 1 {
-    @rejected.has(build.first)
+    @rejected().has(@line[build.first])
   }
 
   if @builds.first()?.state == :running { return none }
@@ -303,21 +333,27 @@ pub fn Queue.settle(edit self) -> Build? {
   build = try @builds.pop_front()
   @settled_builds += 1
   if build.state is :passed {
-    for id in build.first..build.end { @landed.push(id) }
+    for id in @line[build.first..build.end] { @landed.push(id) }
     @first_waiting = build.end
   } else if not build.is_failed_batch() {
-    proof keeps_out(@builds.items(), build.first, @builds.size)
-    @rejected.push(build.first)
+    id = @line[build.first]
+    proof keeps_out(@builds.items(), id, @builds.size)
+    if @changes[id].fault is none {
+      @wrongly_rejected.push_back(id)
+    } else {
+      @rightly_rejected.push(id)
+    }
+
     @first_waiting = build.end
   }
 
   build
 }
 
-// A change that's below a stack, and isn't in its base, is in none of its builds.
+// A change that a stack neither adds nor has in its base is in none of its builds.
 proof fn keeps_out(builds: [Build], id: Int, count: Int) {
   require 0 <= count <= builds.size
-  require every build in builds { id < build.first }
+  require every build in builds { not build.added.has(id) }
   require if builds.size > 0 { not builds[0].base.has(id) }
   require every at in 1..builds.size { builds[at].is_stacked_on(builds[at - 1]) }
   claim every at in 0..count { not builds[at].contents().has(id) }

@@ -14,6 +14,8 @@ fn stack_of(runs: [Run]) -> Queue {
   queue
 }
 
+fn Queue.all_rejected(self) -> List<Int> { @rightly_rejected + @wrongly_rejected.into_list() }
+
 fn Queue.settle_all(edit self) {
   while @settle() is not none {}
 }
@@ -33,7 +35,7 @@ test "a failed batch rejects nobody, and nothing is stacked on it" {
   _ = queue.finish(0)
   expect not queue.can_start()
   queue.settle_all()
-  expect queue.landed == [] and queue.rejected == [] and queue.first_unbuilt() == 0
+  expect queue.landed == [] and queue.all_rejected() == [] and queue.first_unbuilt() == 0
 }
 
 test "a build that passes early waits for those below it" {
@@ -50,7 +52,7 @@ test "a rejected change's builds are discarded, even one that passed" {
   _ = queue.finish(1)
   expect queue.finish(0).map(build => build.state) == [:running, :passed]
   queue.settle_all()
-  expect queue.landed == [] and queue.rejected == [0]
+  expect queue.landed == [] and queue.all_rejected() == [0]
   expect queue.builds.is_empty() and queue.busy_machines == 0
 }
 
@@ -60,7 +62,7 @@ test "a change that failed on top of a rejected one isn't blamed" {
   expect queue.settle() is none
   _ = queue.finish(0)
   queue.settle_all()
-  expect queue.rejected == [0] and queue.first_unbuilt() == 1
+  expect queue.all_rejected() == [0] and queue.first_unbuilt() == 1
 }
 
 test "a build has the faults below it, except those of a change that has failed" {

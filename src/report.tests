@@ -75,6 +75,7 @@ fn distinct_forecast() -> Forecast {
     build = Build {
       base: proof_only([]),
       base_fault: none,
+      added: proof_only([0]),
       first: 0,
       end: 1,
       fault: none,

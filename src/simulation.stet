@@ -111,10 +111,8 @@ fn Simulation.settle_builds(edit self) {
   while @queue.settle() is some(build) {
     @planner.observe(build)
     @usage.charge(fate_of_settled(build), build, @now)
-    if build.state is :passed {
-      for change in @queue.changes[build.first..build.end] {
-        @times_to_land.push(@now - change.arrived)
-      }
+    for id in @queue.landed[@times_to_land.size..] {
+      @times_to_land.push(@now - @queue.changes[id].arrived)
     }
   }
 }
@@ -126,7 +124,7 @@ fn Simulation.start_builds(edit self, world: World) {
 
   while @planner.next_end(@queue) is some(end) {
     // Luck goes with the change, so that strategies meet the same flakes where they can.
-    last = end - 1
+    last = @queue.line[end - 1]
     luck = @queue.changes[last].luck
     run = pipeline.run(world.stages, @queue.next_fault(end), luck, @attempts[last], @rerun_limit)
     @attempts[last] += 1
@@ -140,15 +138,13 @@ fn Simulation.forecast(self) -> Forecast {
   claim result.landed + result.rightly_rejected + result.wrongly_rejected + result.waiting
     == @queue.changes.size
 
-  changes = @queue.changes
-  wrongly_rejected = @queue.rejected.count(id => changes[id].fault is none)
   Forecast {
     times_to_land: @times_to_land,
     landed: @queue.landed.size,
-    rightly_rejected: @queue.rejected.size - wrongly_rejected,
-    wrongly_rejected,
-    waiting: changes.size - @queue.first_waiting,
-    oldest_wait: changes.get(@queue.first_waiting).map(change => @now - change.arrived),
+    rightly_rejected: @queue.rightly_rejected.size,
+    wrongly_rejected: @queue.wrongly_rejected.size,
+    waiting: @queue.waiting().size,
+    oldest_wait: @queue.waiting().first().map(id => @now - @queue.changes[id].arrived),
     usage: @usage,
   }
 }

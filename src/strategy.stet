@@ -18,9 +18,7 @@ pub fn Planner.new(strategy: Strategy) -> Planner { Planner { strategy } }
 // Where the next build should end, or none if no build should start yet.
 pub fn Planner.next_end(self, queue: Queue) -> Size? {
   // Whenever changes are waiting and nothing is being built, a build starts.
-  claim if queue.builds.is_empty() and queue.first_waiting < queue.changes.size {
-    result is not none
-  }
+  claim if queue.builds.is_empty() and queue.first_waiting < queue.line.size { result is not none }
 
   if not queue.can_start() { return none }
 
@@ -30,7 +28,7 @@ pub fn Planner.next_end(self, queue: Queue) -> Size? {
   is_idle = queue.builds.is_empty()
   match @strategy {
     :serial if is_idle => first + 1
-    :batched(size) if is_idle => first + min(size, queue.changes.size - first)
+    :batched(size) if is_idle => first + min(size, queue.line.size - first)
     :serial | :batched(_) => none
     :speculative => first + 1
   }
