@@ -193,6 +193,22 @@ pub fn Queue.arrive(edit self, change: Change) {
   @changes.push(change)
 }
 
+// Brings back the wrongly rejected change that has been away longest.
+pub fn Queue.resubmit(edit self) {
+  require @wrongly_rejected.size > 0
+  claim @waiting() == (old self).waiting() + [old @wrongly_rejected[0]]
+
+  // It's in none of the builds so far, so it can only land by a new one.
+  claim every build in @builds { not build.contents().has(old @wrongly_rejected[0]) }
+
+  id = @wrongly_rejected[0]
+  @stretch_starts.push(@next_stretch_start(@changes[id].fault))
+  @line.push(id)
+  @wrongly_rejected.pop_front()
+}
+
+pub fn Queue.resubmissions(self) -> Int { @line.size - @changes.size }
+
 // Where the stretch of the next place would start, if a change with this fault took it.
 fn Queue.next_stretch_start(self, fault: Fault?) -> Size {
   var start = @line.size

@@ -73,3 +73,16 @@ test "a build has the faults below it, except those of a change that has failed"
   _ = queue.finish(1)
   expect queue.next_fault(3) == 2
 }
+
+test "good changes come back in the order of their rejection, behind those that are waiting" {
+  var queue = queue_of([0, none, none, 1], 1)
+  for end in 1..=3 {
+    queue.start(end, 0s, failing)
+    _ = queue.finish(0)
+    queue.settle_all()
+  }
+
+  queue.resubmit()
+  expect queue.waiting() == [3, 1] and queue.all_rejected() == [0, 2]
+  expect queue.next_fault(5) == 1 and queue.resubmissions() == 1
+}

@@ -25,6 +25,8 @@ type Model {
   waiting: List<Int> = [],
   landed: List<Int> = [],
   rejected: List<Int> = [],
+  returns: List<(Int, Duration)> = [],  // each change that's due back, and when
+  resubmissions: Int = 0,
   groups: List<List<Int>> = [],  // the waiting changes, as they're to be tested
   jobs: List<Job> = [],
   last_changes: List<Int> = [],  // of every job that was ever started
@@ -39,17 +41,32 @@ fn Model.play(edit self) {
       if change.arrived == @now { @waiting.push(id) }
     }
 
+    for (id, time) in copy @returns {
+      if time == @now { @bring_back(id) }
+    }
+
     @cancel_jobs()
     while @jobs.size > 0 and @jobs[0].ends <= @now { @decide(@jobs.remove(0)) }
     @form_groups()
     @start_jobs()
     if @now == @world.ends { break }
 
-    times = @world.changes.map(change => change.arrived) + @jobs.map(job => job.ends)
+    times = @world.changes.map(change => change.arrived)
+      + @jobs.map(job => job.ends)
+      + @returns.map(entry => entry.1)
     @now = times.filter(time => @now < time < @world.ends).min() else @world.ends
   }
 
   while @jobs.pop() is some(job) { @charge(:unsettled, job) }
+}
+
+fn Model.bring_back(edit self, id: Int) {
+  expect not @waiting.has(id) and not @landed.has(id)
+  expect @jobs.all(job => not job.contents.has(id))
+  @returns.retain(entry => entry.0 != id)
+  @rejected.retain(other => other != id)
+  @waiting.push(id)
+  @resubmissions += 1
 }
 
 fn Model.has_failed(self, job: Job) -> Bool { job.ends <= @now and not job.passes }
@@ -83,6 +100,7 @@ fn Model.decide(edit self, job: Job) {
     expect @jobs.all(other => not other.contents.has(id))
     @charge(if @is_good(id) { :flaked } else { :caught }, job)
     @rejected.push(id)
+    if @is_good(id) and @world.resubmit_after is some(delay) { @returns.push((id, @now + delay)) }
   } else {
     @charge(:split, job)
     @groups.insert(0, group[group.size / 2..])
@@ -165,8 +183,10 @@ test "the simulation matches the model" (
   few_machines: Few,
   batch_size: Few,
   any_limit: RerunLimit,
+  away: Few,
 ) {
-  world = small_world(seed, pace, is_flaky, has_spread)
+  resubmit_after: Duration? = each(none, away * 1m, away * 15m)
+  world = World { ..small_world(seed, pace, is_flaky, has_spread), resubmit_after }
   machines = each(few_machines, world.changes.size)
   rerun_limit = each(0, 1, any_limit)
   for chosen in [Strategy.serial, :batched(batch_size), :speculative] {
@@ -178,6 +198,7 @@ test "the simulation matches the model" (
     expect forecast.landed == model.landed.size and forecast.waiting == model.waiting.size
     expect forecast.wrongly_rejected == model.rejected.count(id => model.is_good(id))
     expect forecast.rightly_rejected == model.rejected.count(id => not model.is_good(id))
+    expect forecast.resubmissions == model.resubmissions
     expect forecast.oldest_wait
       == model.waiting.map(id => world.ends - world.changes[id].arrived).max()
     expect forecast.usage.rerunning_hours() == F64(model.rerunning.micros()) / 3600e6

@@ -1,4 +1,5 @@
-// Plays changes through a queue, by jumping from each arrival or end of a build to the next.
+// Plays changes through a queue, by jumping from each arrival, return or end of a build to the
+// next.
 import ./merge_queue { Machines, Queue, count_faulty }
 import ./pipeline { RerunLimit, Stage, can_flake }
 import ./strategy { Planner, Strategy }
@@ -7,14 +8,20 @@ import ./usage { Usage, fate_of_settled }
 import ./workload { Change }
 
 // All that's the same for every strategy. The changes are in their order of arrival.
-pub data World { changes: List<Change>, stages: List<Stage>, ends: Duration }
+pub data World {
+  changes: List<Change>,
+  stages: List<Stage>,
+  ends: Duration,
+  resubmit_after: Duration? = none,  // With none, a wrongly rejected change never comes back.
+}
 
 pub data Forecast {
   times_to_land: List<Duration>,  // one for each landed change
   landed: Int,
   rightly_rejected: Int,
-  wrongly_rejected: Int,
+  wrongly_rejected: Int,  // that aren't back yet
   waiting: Int,
+  resubmissions: Int = 0,
   oldest_wait: Duration?,  // of the changes that are still waiting
   usage: Usage,
 }
@@ -27,7 +34,8 @@ type Simulation {
   rerun_limit: RerunLimit,
   timetable: Timetable = Timetable(),
   now: Duration = 0s,
-  attempts: List<Int> = [],  // for each change, how many builds have had it as their last
+  attempts: List<Int> = [],            // for each change, how many builds have had it as their last
+  returns: Deque<Duration> = Deque(),  // when the wrongly rejected come back, soonest first
   times_to_land: List<Duration> = [],
   usage: Usage = Usage(),
 }
@@ -61,8 +69,9 @@ pub fn play(
 
     simulation.now = time
     simulation.admit_arrivals(world)
+    simulation.admit_returns()
     simulation.finish_builds()
-    simulation.settle_builds()
+    simulation.settle_builds(world)
     simulation.start_builds(world)
   }
 
@@ -77,9 +86,13 @@ fn Simulation.next_event(self, world: World) -> Duration? {
     result is some(time) and time <= change.arrived
   }
 
-  finish = @timetable.next_finish()
-  change = world.changes.get(@queue.changes.size) else return finish
-  min(change.arrived, finish else change.arrived)
+  arrival = world.changes.get(@queue.changes.size)?.arrived
+  sooner(arrival, sooner(@returns.first(), @timetable.next_finish()))
+}
+
+fn sooner(time: Duration?, other: Duration?) -> Duration? {
+  known = time else return other
+  min(known, other else known)
 }
 
 fn Simulation.admit_arrivals(edit self, world: World) {
@@ -95,6 +108,15 @@ fn Simulation.admit_arrivals(edit self, world: World) {
   }
 }
 
+fn Simulation.admit_returns(edit self) {
+  claim if (old @queue).is_free_of_flakes() { @queue.is_free_of_flakes() }
+
+  while @returns.first() is some(time) and time <= @now {
+    @returns.pop_front()
+    @queue.resubmit()
+  }
+}
+
 // This goes from the bottom up, and a failure cuts the stack short as it goes.
 fn Simulation.finish_builds(edit self) {
   claim if (old @queue).is_free_of_flakes() { @queue.is_free_of_flakes() }
@@ -105,12 +127,14 @@ fn Simulation.finish_builds(edit self) {
   }
 }
 
-fn Simulation.settle_builds(edit self) {
+fn Simulation.settle_builds(edit self, world: World) {
   claim if (old @queue).is_free_of_flakes() { @queue.is_free_of_flakes() }
 
   while @queue.settle() is some(build) {
     @planner.observe(build)
-    @usage.charge(fate_of_settled(build), build, @now)
+    fate = fate_of_settled(build)
+    @usage.charge(fate, build, @now)
+    if fate is :flaked and world.resubmit_after is some(delay) { @returns.push_back(@now + delay) }
     for id in @queue.landed[@times_to_land.size..] {
       @times_to_land.push(@now - @queue.changes[id].arrived)
     }
@@ -123,7 +147,8 @@ fn Simulation.start_builds(edit self, world: World) {
   }
 
   while @planner.next_end(@queue) is some(end) {
-    // Luck goes with the change, so that strategies meet the same flakes where they can.
+    // Luck goes with the change, so that strategies meet the same flakes where they can. Its
+    // attempts go on counting when it comes back, or it would meet the same flake again.
     last = @queue.line[end - 1]
     luck = @queue.changes[last].luck
     run = pipeline.run(world.stages, @queue.next_fault(end), luck, @attempts[last], @rerun_limit)
@@ -138,13 +163,16 @@ fn Simulation.forecast(self) -> Forecast {
   claim result.landed + result.rightly_rejected + result.wrongly_rejected + result.waiting
     == @queue.changes.size
 
+  // The lowest id arrived first, though it may since have gone to the back of the line.
+  oldest = @queue.waiting().min()
   Forecast {
     times_to_land: @times_to_land,
     landed: @queue.landed.size,
     rightly_rejected: @queue.rightly_rejected.size,
     wrongly_rejected: @queue.wrongly_rejected.size,
     waiting: @queue.waiting().size,
-    oldest_wait: @queue.waiting().first().map(id => @now - @queue.changes[id].arrived),
+    resubmissions: @queue.resubmissions(),
+    oldest_wait: oldest.map(id => @now - @queue.changes[id].arrived),
     usage: @usage,
   }
 }

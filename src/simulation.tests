@@ -108,3 +108,42 @@ test "a build that's running at the end is charged for its reruns so far" {
   spent = play(world_of([(0m, 0)], ends), :serial, 1, rerun_limit: 2).usage
   expect spent.rerunning_hours() == minutes / 60.0
 }
+
+// Every build takes 30 minutes, and a good change is back an hour after its rejection.
+fn world_with_returns(changes: [(Duration, Fault?)], flake_chance: F64, ends: Duration) -> World {
+  World {
+    ..world_of(changes, ends),
+    stages: [Stage { minutes: 30.0, flake_chance }],
+    resubmit_after: 1h,
+  }
+}
+
+test "a change comes back with fresh luck until it lands, and is timed from its first arrival" {
+  forecast = play(world_with_returns([(9h, none)], 0.99, 9999h), :serial, 1)
+  expect forecast.resubmissions > 0 and forecast.wrongly_rejected == 0
+  expect forecast.times_to_land == [30m + forecast.resubmissions * 90m]
+}
+
+test "a faulty change never comes back, even if a flake failed its build" {
+  stages: List<Stage> = [Stage { minutes: 1.0, flake_chance: 1.0 }, Stage { minutes: 1.0 }]
+  forecast = play(World { ..world_of([(0m, 1)]), stages, resubmit_after: 1m }, :serial, 1)
+  expect forecast.rightly_rejected == 1 and forecast.resubmissions == 0
+}
+
+test "a return at the very end counts" {
+  back = play(world_with_returns([(0m, none)], 1.0, 90m), :serial, 1)
+  expect (back.wrongly_rejected, back.waiting, back.resubmissions) == (0, 1, 1)
+  away = play(world_with_returns([(0m, none)], 1.0, 90m - 1us), :serial, 1)
+  expect (away.wrongly_rejected, away.waiting, away.resubmissions) == (1, 0, 0)
+  expect back.oldest_wait == 90m and away.oldest_wait is none
+}
+
+test "a new change goes ahead of one that returns at the same instant" {
+  forecast = play(world_with_returns([(0m, none), (90m, 0)], 1.0, 2h), :serial, 1)
+  expect forecast.rightly_rejected == 1 and forecast.waiting == 1
+}
+
+test "the oldest waiting change may be at the back of the line" {
+  forecast = play(world_with_returns([(0m, none), (80m, none)], 1.0, 100m), :serial, 1)
+  expect forecast.waiting == 2 and forecast.oldest_wait == 100m
+}
