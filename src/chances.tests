@@ -59,3 +59,18 @@ test "wrong rejections vary from seed to seed as independent flakes would" {
   // Each square has a mean of 1, and a variance of about 2.
   expect (squares.sum() - 400.0).abs() < 4.0 * 800.0.sqrt()
 }
+
+test "a good change comes back as often as all its stage's runs flake" {
+  team = scenario.parse(
+    `{"machines": [4], "arrivals": [{"per_hour": 2}], "resubmit_minutes": 30, "stages": `
+      + coin_toss
+      + "}"
+  )
+  for row in scenario.compare(team.invent_world(200, each(1, 2, 3)), team.machines, 1, [0, 1, 3]) {
+    forecast = row.forecast
+    rejections = forecast.resubmissions + forecast.wrongly_rejected
+    chance = 0.5.powi(1 + row.rerun_limit)
+    expect forecast.landed > 9000
+    expect deviations(rejections, rejections + forecast.landed, chance).abs() < 4.0
+  }
+}

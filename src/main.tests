@@ -60,7 +60,7 @@ test "bad input is refused, with its reason" with scenarios {
 }
 
 test "a bad optional field is refused by name" with scenarios {
-  (name, value) = each(("reruns", "[1, 11]"), ("reruns", "[]"))
+  (name, value) = each(("reruns", "[1, 11]"), ("reruns", "[]"), ("resubmit_minutes", "0"))
   input = `{"arrivals": [{"per_hour": 1}], "stages": [{"minutes": 10}], "machines": [2], `
     + "\"{name}\": {value}}"
   with_tool(() => {
@@ -192,6 +192,126 @@ test "limits keep their order, and unfinished builds count their reruns so far" 
     speculative          2       1      15         5   7.7h    1.9h        1.9h     0.0h      0.0h       1.6h
     speculative          6       3      28        19  20.8h   13.9h       13.9h     0.0h      0.0h      11.7h
     speculative          6       1      33        19  16.0h    8.4h        8.4h     0.0h      0.0h       4.3h
+
+    """)
+}
+
+test "changes come back without reruns" with scenarios {
+  input = """
+    \{
+      "arrivals": [\{"hours": 1, "per_hour": 4}, \{"hours": 23, "per_hour": 0}],
+      "stages": [\{"minutes": 60, "flake_chance": 1}],
+      "machines": [2],
+      "resubmit_minutes": 600
+    }
+    """
+
+  expect_report("- --days 1 --batch-size 8 --seed 1", input, """
+    4 changes in 1 day, 0 with a real fault
+
+    Time to land
+    strategy      machines  p50  p90  p99  max  oldest still waiting
+    serial               1    -    -    -    -                23h31m
+    batches of 8         2    -    -    -    -                     -
+    speculative          2    -    -    -    -                23h31m
+
+    Changes
+    strategy      machines  landed  rightly rejected  wrongly rejected  waiting  resubmissions
+    serial               1       0                 0                 3        1              6
+    batches of 8         2       0                 0                 4        0              5
+    speculative          2       0                 0                 3        1              6
+
+    Builds and machine hours
+    strategy      machines  builds  canceled  hours  wasted  = canceled  + split  + flaked
+    serial               1      10         0   9.7h    9.0h        0.0h     0.0h      9.0h
+    batches of 8         2      13         2  13.0h   13.0h        2.0h     2.0h      9.0h
+    speculative          2      13         3  12.5h   11.8h        2.8h     0.0h      9.0h
+
+    """)
+}
+
+test "reruns and returns work together" with scenarios {
+  input = """
+    \{
+      "arrivals": [\{"per_hour": 0.5}],
+      "stages": [
+        \{"minutes": 12, "fault_chance": 0.3, "can_rerun": false},
+        \{"minutes": 36, "flake_chance": 1}
+      ],
+      "machines": [3],
+      "reruns": [0, 1],
+      "resubmit_minutes": 120
+    }
+    """
+
+  expect_report("- --days 1 --batch-size 4 --seed 3", input, """
+    11 changes in 1 day, 4 with a real fault
+
+    Time to land
+    strategy      machines  reruns  p50  p90  p99  max  oldest still waiting
+    serial               1       0    -    -    -    -                16h29m
+    serial               1       1    -    -    -    -                21h39m
+    batches of 4         3       0    -    -    -    -                21h39m
+    batches of 4         3       1    -    -    -    -                21h39m
+    speculative          3       0    -    -    -    -                16h29m
+    speculative          3       1    -    -    -    -                21h39m
+
+    Changes
+    strategy      machines  reruns  landed  rightly rejected  wrongly rejected  waiting  resubmissions
+    serial               1       0       0                 3                 3        5             20
+    serial               1       1       0                 3                 2        6             12
+    batches of 4         3       0       0                 3                 2        6             14
+    batches of 4         3       1       0                 3                 0        8              9
+    speculative          3       0       0                 3                 3        5             20
+    speculative          3       1       0                 3                 2        6             12
+
+    Builds and machine hours
+    strategy      machines  reruns  builds  canceled  hours  wasted  = canceled  + split  + flaked  rerunning
+    serial               1       0      27         0  19.3h   18.4h        0.0h     0.0h     18.4h       0.0h
+    serial               1       1      18         0  20.7h   19.6h        0.0h     0.0h     19.6h       8.4h
+    batches of 4         3       0      38        10  26.1h   24.8h        6.8h     5.2h     12.8h       0.0h
+    batches of 4         3       1      28         6  28.1h   23.6h        4.8h     6.2h     12.6h      11.1h
+    speculative          3       0      71        42  46.5h   45.1h       26.7h     0.0h     18.4h       0.0h
+    speculative          3       1      51        31  52.4h   50.3h       30.7h     0.0h     19.6h      19.4h
+
+    """)
+}
+
+test "with no reruns and nothing back in time, the example keeps its figures" with scenarios {
+  input = """
+    \{
+      "arrivals": [\{"hours": 9, "per_hour": 4}, \{"hours": 15, "per_hour": 0.25}],
+      "stages": [
+        \{"name": "compile", "minutes": 5, "spread_minutes": 1, "fault_chance": 0.01},
+        \{"name": "unit", "minutes": 8, "spread_minutes": 2, "fault_chance": 0.02, "flake_chance": 0.01},
+        \{"name": "system", "minutes": 17, "spread_minutes": 5, "fault_chance": 0.02, "flake_chance": 0.04}
+      ],
+      "machines": [4],
+      "reruns": [0],
+      "resubmit_minutes": 1000000000
+    }
+    """
+
+  expect_report("- --days 90 --batch-size 8 --seed 1", input, """
+    3,546 changes in 90 days, 208 with a real fault
+
+    Time to land
+    strategy      machines  reruns     p50     p90     p99     max  oldest still waiting
+    serial               1       0   4h35m   9h07m  12h36m  15h53m                     -
+    batches of 8         4       0  47m29s   1h46m   3h01m   4h36m                     -
+    speculative          4       0  31m27s  44m40s   1h11m   1h37m                     -
+
+    Changes
+    strategy      machines  reruns  landed  rightly rejected  wrongly rejected  waiting  resubmissions
+    serial               1       0   3,174               208               164        0              0
+    batches of 8         4       0   3,291               208                47        0              0
+    speculative          4       0   3,178               208               160        0              0
+
+    Builds and machine hours
+    strategy      machines  reruns  builds  canceled    hours  wasted  = canceled  + split  + flaked  rerunning
+    serial               1       0   3,546         0  1722.8h   75.0h        0.0h     0.0h     75.0h       0.0h
+    batches of 8         4       0   2,572       232  1114.7h  180.0h       58.8h    99.8h     21.4h       0.0h
+    speculative          4       0   4,030       484  1823.0h  173.2h      100.2h     0.0h     73.0h       0.0h
 
     """)
 }

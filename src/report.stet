@@ -9,10 +9,17 @@ pub data Row { strategy: Strategy, machines: Int, rerun_limit: RerunLimit = 0, f
 type Percent = Int where 1 <= it <= 100
 
 pub fn render(world: World, rows: [Row], shows_reruns: Bool = false) -> Text {
+  shows_returns = world.resubmit_after is not none
   sections = [
     summary(world),
     titled_table("Time to land", time_headings, rows, shows_reruns, time_cells),
-    titled_table("Changes", change_headings, rows, shows_reruns, change_cells),
+    titled_table(
+      "Changes",
+      change_headings(shows_returns),
+      rows,
+      shows_reruns,
+      forecast => change_cells(forecast, shows_returns),
+    ),
     titled_table(
       "Builds and machine hours",
       machine_headings(shows_reruns),
@@ -40,10 +47,20 @@ fn time_cells(forecast: Forecast) -> List<Text> {
   cells.map(time => time.map(duration_text) else "-")
 }
 
-const change_headings: List<Text> = ["landed", "rightly rejected", "wrongly rejected", "waiting"]
+fn change_headings(shows_returns: Bool) -> List<Text> {
+  var headings: List<Text> = ["landed", "rightly rejected", "wrongly rejected", "waiting"]
+  if shows_returns { headings.push("resubmissions") }
+  headings
+}
 
-fn change_cells(forecast: Forecast) -> List<Text> {
-  counts = [forecast.landed, forecast.rightly_rejected, forecast.wrongly_rejected, forecast.waiting]
+fn change_cells(forecast: Forecast, shows_returns: Bool) -> List<Text> {
+  var counts: List<Int> = [
+    forecast.landed,
+    forecast.rightly_rejected,
+    forecast.wrongly_rejected,
+    forecast.waiting,
+  ]
+  if shows_returns { counts.push(forecast.resubmissions) }
   counts.map(count => count.with_commas())
 }
 

@@ -10,12 +10,14 @@ import ./workload { Days, Schedule }
 pub type Stages = List<Stage> where it.size > 0, "needs at least one stage"
 pub type MachineCounts = List<Machines> where it.size > 0, "needs at least one count"
 pub type RerunLimits = List<RerunLimit> where it.size > 0, "needs at least one limit"
+pub type ResubmitMinutes = Int where 1 <= it <= 1_000_000_000
 
 pub data Scenario {
   arrivals: Schedule,
   stages: Stages,
   machines: MachineCounts,
   reruns: RerunLimits? = none,
+  resubmit_minutes: ResubmitMinutes? = none,
 }
 
 Scenario is Json { null_is_none = false }
@@ -45,6 +47,7 @@ pub fn Scenario.invent_world(self, days: Days, seed: Int) -> World {
     changes: workload.invent(@arrivals, @stages, days, seed),
     stages: @stages,
     ends: days * 24h,
+    resubmit_after: @resubmit_minutes.map(minutes => minutes * 1m),
   }
 }
 

@@ -27,6 +27,10 @@ expect refused_at("5]", `5], "reruns": [10, 0, 0]`) is none
 expect refused_at("5]", `5], "reruns": ` + each("[]", "2", "null")) == "reruns"
 expect refused_at("5]", `5], "reruns": ` + each("[-1]", "[11]", "[1.5]", `["1"]`)) == "reruns[0]"
 expect refused_at("9", `9, "can_rerun": ` + each("0", `"no"`, "null")) == "stages[0].can_rerun"
+expect refused_at("5]", `5], "resubmit_minutes": ` + each("1", "1000000000")) is none
+
+expect refused_at("5]", `5], "resubmit_minutes": ` + each("0", "1000000001", "1.5", `"1"`, "null"))
+  == "resubmit_minutes"
 
 expect parse(smallest.replace("2", "1e300")).invent_world(1, 1) fails TooManyChanges {}
 
@@ -44,7 +48,15 @@ test "what's left out has the README's default" {
   expect team.arrivals == [Period { hours: 24, per_hour: 2.0 }]
   expect team.stages
     == [Stage { minutes: 9.0, spread_minutes: 0.0, fault_chance: 0.0, flake_chance: 0.0 }]
-  expect team.stages[0].can_rerun and team.reruns is none
+  expect team.stages[0].can_rerun and team.reruns is none and team.resubmit_minutes is none
+}
+
+test "reruns and returns leave the invented changes alone" (seed: Int) {
+  plain = smallest.replace("9", `9, "fault_chance": 0.3`)
+  edited = plain
+    .replace("9", `9, "can_rerun": false`)
+    .replace("5]", `5], "reruns": [2], "resubmit_minutes": 60`)
+  expect parse(edited).invent_world(2, seed).changes == parse(plain).invent_world(2, seed).changes
 }
 
 test "each strategy is played on each machine count, with all the changes" (seed: Int) {
