@@ -99,6 +99,20 @@ pub type Queue {
   // Just the faulty changes are rightly rejected.
   claim are_good(@changes, @wrongly_rejected.items())
   claim every id in @rightly_rejected { fault_of(@changes, id) is not none }
+  claim @rightly_rejected.size + count_faulty_among(@changes, @waiting()) == count_faulty(@changes)
+
+  // Until one comes back, changes are decided in the order that they arrived.
+  claim @changes.size <= @line.size
+  claim if @resubmissions() == 0 {
+    every place, id in @line { id == place }
+  }
+  claim if @resubmissions() == 0 {
+    @rightly_rejected.size == count_faulty(@changes[..@first_waiting])
+  }
+
+  // Neither a landing nor the rejection of a faulty change is ever undone.
+  claim every method { (old @landed).is_prefix_of(@landed) }
+  claim every method { (old @rightly_rejected).is_prefix_of(@rightly_rejected) }
 
   claim every method { (old @changes).is_prefix_of(@changes) }
   claim every method { lands_only_what_passed(old self, self) }
@@ -113,6 +127,10 @@ pub spec fn are_good(changes: [Change], ids: [Int]) -> Bool {
 
 pub spec fn count_faulty(changes: [Change]) -> Int {
   changes.count(change => change.fault is not none)
+}
+
+spec fn count_faulty_among(changes: [Change], ids: [Int]) -> Int {
+  ids.count(id => fault_of(changes, id) is not none)
 }
 
 // No change among `ids` has an earlier fault, and unless it's none, one of them has this one.
@@ -176,9 +194,11 @@ spec fn loses_good_changes_only_to_flakes(before: Queue, after: Queue) -> Bool {
 
 pub spec fn Queue.rejected(self) -> [Int] { @rightly_rejected + @wrongly_rejected.items() }
 
-// No build in the queue flakes, and no good change has been rejected.
+// No build in the queue flakes, and no good change has ever been rejected.
 pub spec fn Queue.is_free_of_flakes(self) -> Bool {
-  (every build in @builds { build.run.outcome is not :flaked }) and @wrongly_rejected.size == 0
+  (every build in @builds { build.run.outcome is not :flaked })
+    and @wrongly_rejected.size == 0
+    and @resubmissions() == 0
 }
 
 pub fn Queue.new(machines: Machines) -> Queue { Queue { machines } }
@@ -289,6 +309,7 @@ pub fn Queue.start(edit self, end: Size, now: Duration, take run: Run) {
   require @can_start(), @first_unbuilt() < end <= @line.size
   proved require run.is_possible_with(@next_fault(end))
 
+  proof are_not_rejected(self, @first_unbuilt(), end)
   fault = @next_fault(end)
   @builds.push_back(Build {
     base: proof_only(@next_base()),
@@ -316,7 +337,11 @@ pub fn Queue.finish(edit self, position: Size) -> List<Build> {
   }
 
   @builds[position].state = :failed
+  prove @builds.count(build => build.state is :running) == @busy_machines
   discarded = split_off(edit @builds, position + 1)
+  prove @builds.count(build => build.state is :running)
+      + discarded.count(build => build.state is :running)
+    == @busy_machines
   @busy_machines -= discarded.count(build => build.state is :running)
   discarded
 }
@@ -326,6 +351,9 @@ fn split_off(edit builds: Deque<Build>, position: Size) -> List<Build> {
   require position <= builds.size
   claim identical(builds.items(), (old builds.items())[..position])
   claim identical(result, (old builds.items())[position..].reversed())
+  claim result.count(build => build.state is :running)
+      + builds.count(build => build.state is :running)
+    == old builds.count(build => build.state is :running)
 
   var removed = List<Build>()
   removed.reserve(builds.size - position)
@@ -346,6 +374,7 @@ pub fn Queue.settle(edit self) -> Build? {
 
   if @builds.first()?.state == :running { return none }
 
+  proof front_waits_once(self)
   build = try @builds.pop_front()
   @settled_builds += 1
   if build.state is :passed {
@@ -375,4 +404,33 @@ proof fn keeps_out(builds: [Build], id: Int, count: Int) {
   claim every at in 0..count { not builds[at].contents().has(id) }
 
   if count > 0 { keeps_out(builds, id, count - 1) }
+}
+
+// No change in the places first..end is rejected.
+proof fn are_not_rejected(queue: Queue, first: Int, end: Int) {
+  require queue.first_waiting <= first <= end <= queue.line.size
+  claim every id in queue.line[first..end] { not queue.rejected().has(id) }
+
+  prove every place in first..end {
+    queue.waiting()[place - queue.first_waiting] == queue.line[place]
+  }
+
+  prove every place in first..end { queue.waiting().count_of(queue.line[place]) > 0 }
+  prove every place in first..end { queue.rejected().count_of(queue.line[place]) == 0 }
+}
+
+// The first waiting change has no other place further back.
+proof fn front_waits_once(queue: Queue) {
+  claim every place in queue.first_waiting + 1..queue.line.size {
+    queue.line[place] != queue.line[queue.first_waiting]
+  }
+
+  if queue.first_waiting < queue.line.size {
+    id = queue.line[queue.first_waiting]
+    behind = queue.line[queue.first_waiting + 1..]
+    prove queue.waiting() == [id] + behind
+    prove queue.waiting().count_of(id) <= 1
+    prove behind.count_of(id) == 0
+    prove not behind.has(id)
+  }
 }

@@ -69,7 +69,9 @@ pub fn compare(
   for turn, chosen in [Strategy.batched(batch_size), :speculative] {
     invariant rows.size == (1 + turn * machine_counts.size) * rerun_limits.size
 
-    for machines in machine_counts {
+    for done, machines in machine_counts {
+      invariant rows.size == (1 + turn * machine_counts.size + done) * rerun_limits.size
+
       rows.append(play_rows(world, chosen, machines, rerun_limits))
     }
   }

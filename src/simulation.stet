@@ -1,5 +1,4 @@
-// Plays changes through a queue, by jumping from each arrival, return or end of a build to the
-// next.
+// Plays changes through a queue, by jumping from each arrival, return or finish to the next.
 import ./merge_queue { Machines, Queue, count_faulty }
 import ./pipeline { RerunLimit, Stage, can_flake }
 import ./strategy { Planner, Strategy }
@@ -52,20 +51,36 @@ pub fn play(
     result.decided() + result.waiting == world.changes.size
   }
 
-  // Of the changes that were decided, just the faulty ones are rightly rejected.
+  // Just the faulty changes are rightly rejected, and all of them unless they're waiting. If none
+  // came back, the decided changes are the first to have arrived.
+  claim result.rightly_rejected <= count_faulty(world.changes)
+  claim if world.changes.all(change => change.arrived <= world.ends) {
+    count_faulty(world.changes) <= result.rightly_rejected + result.waiting
+  }
+
   claim result.decided() <= world.changes.size
-    and result.rightly_rejected == count_faulty(world.changes[..result.decided()])
+  claim if result.resubmissions == 0 {
+    result.rightly_rejected == count_faulty(world.changes[..result.decided()])
+  }
+
+  // Nothing comes back unless the scenario says so.
+  claim if world.resubmit_after is none { result.resubmissions == 0 }
 
   // The percentiles cover as many changes as landed.
   claim result.times_to_land.size == result.landed
 
   // Without flakes, no good change is rejected.
-  claim if not can_flake(world.stages) { result.wrongly_rejected == 0 }
+  claim if not can_flake(world.stages) {
+    result.wrongly_rejected == 0 and result.resubmissions == 0
+  }
 
   var simulation = Simulation { queue: Queue(machines), planner: Planner(strategy), rerun_limit }
   while simulation.next_event(world) is some(time) and time <= world.ends {
     invariant simulation.queue.changes.is_prefix_of(world.changes)
     invariant if not can_flake(world.stages) { simulation.queue.is_free_of_flakes() }
+    invariant if world.resubmit_after is none {
+      simulation.returns.size == 0 and simulation.queue.resubmissions() == 0
+    }
 
     simulation.now = time
     simulation.admit_arrivals(world)
