@@ -284,6 +284,7 @@ fn Queue.fault_among(self, first: Size, end: Size) -> Fault? {
 
   var earliest: Fault? = none, start = end
   while start > first {
+    // None of the places that have been passed has an earlier fault.
     invariant start <= end and have_none_earlier(@changes, @line, start, end, earliest)
     invariant start == 0 or is_no_later(@fault_at(start - 1), earliest)
 
@@ -411,11 +412,6 @@ proof fn are_not_rejected(queue: Queue, first: Int, end: Int) {
   require queue.first_waiting <= first <= end <= queue.line.size
   claim every id in queue.line[first..end] { not queue.rejected().has(id) }
 
-  prove every place in first..end {
-    queue.waiting()[place - queue.first_waiting] == queue.line[place]
-  }
-
-  prove every place in first..end { queue.waiting().count_of(queue.line[place]) > 0 }
   prove every place in first..end { queue.rejected().count_of(queue.line[place]) == 0 }
 }
 
@@ -428,9 +424,6 @@ proof fn front_waits_once(queue: Queue) {
   if queue.first_waiting < queue.line.size {
     id = queue.line[queue.first_waiting]
     behind = queue.line[queue.first_waiting + 1..]
-    prove queue.waiting() == [id] + behind
-    prove queue.waiting().count_of(id) <= 1
     prove behind.count_of(id) == 0
-    prove not behind.has(id)
   }
 }

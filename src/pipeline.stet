@@ -76,14 +76,12 @@ pub fn run(
 
   var rng = random.stream(luck, attempt), duration = 0s, reruns = List<Rerun>()
   for position, stage in stages {
-    invariant are_within_limit(reruns, stages, rerun_limit)
     invariant every rerun in reruns { rerun.stage < position }
 
     var reruns_left: Int = if stage.can_rerun { rerun_limit } else { 0 }
     duration += stage.draw_duration(edit rng)
     while stage.draw_failure(fault == position, edit rng) is some(outcome) {
       invariant are_within_limit(reruns, stages, rerun_limit)
-      invariant every rerun in reruns { rerun.stage <= position }
       invariant reruns_left >= 0
       invariant reruns.count(rerun => rerun.stage == position) + reruns_left
         == if stage.can_rerun { rerun_limit } else { 0 }

@@ -67,8 +67,6 @@ pub fn compare(
 
   var rows = play_rows(world, :serial, 1, rerun_limits)
   for turn, chosen in [Strategy.batched(batch_size), :speculative] {
-    invariant rows.size == (1 + turn * machine_counts.size) * rerun_limits.size
-
     for done, machines in machine_counts {
       invariant rows.size == (1 + turn * machine_counts.size + done) * rerun_limits.size
 
