@@ -26,7 +26,8 @@ judge='
   }
   FILENAME == "report" { gsub(/,/, "") }
   / changes in / { work = $1 }
-  /[0-9]\.[0-9]h$/ { work += $(NF - 6) }
+  /rerunning$/ { extra_columns = 1 }
+  /[0-9]\.[0-9]h$/ { work += $(NF - 6 - extra_columns) }
   END {
     micros = (seconds["after"] - seconds["before"]) * 1e6 / work
     printf "%.2f microseconds for each of %d changes and builds\n", micros, work
@@ -36,7 +37,7 @@ judge='
 
 # All the changes arrive in the first hour. This tries them with each kind of failure.
 check() {
-  changes=$1 minutes=$2 machines=$3 options=$4
+  changes=$1 minutes=$2 machines=$3 options=$4 fields=${5-}
   echo "$failures" | while read -r quick slow; do
     [ -n "$quick" ] || continue
     cat > scenario.json <<END
@@ -46,10 +47,11 @@ check() {
     {"minutes": ${minutes}e-$power, $quick},
     {"minutes": $minutes, "spread_minutes": ${minutes}e-1, $slow}
   ],
+  $fields
   "machines": [$machines]
 }
 END
-    echo "$changes changes, $machines machines, $quick then $slow, $options"
+    echo "$changes changes, $machines machines, $quick then $slow, $options $fields"
     times > before
     timeout 60 "$PROGRAM" scenario.json $options > report || { echo "no forecast"; exit 1; }
     times > after
@@ -65,6 +67,14 @@ check 1000000  3        32        '--days 30 --batch-size 1000'
 check 1000000  3        32        '--days 30 --batch-size 1000000'
 check 500000   30       3000      '--days 3'
 check 100000   300      50000     '--days 1'
+
+second_chances='"reruns": [0, 2], "resubmit_minutes": 5,'
+check 200000   3        32        '--days 30 --batch-size 1000000' "$second_chances"
+check 50000    300      50000     '--days 1' "$second_chances"
+
+# Here a few changes come back millions of times.
+failures='"flake_chance":1 "fault_chance":0.1'
+check 1000     3        2         '--days 30' "$second_chances"
 
 # Here thousands of builds fail while one below them runs.
 power=6 failures='"fault_chance":0.99995 "fault_chance":0'
