@@ -42,8 +42,9 @@ so try more days or other seeds before you trust a small difference.
 It exits with 2 for a bad scenario or option, and with 3 if its report couldn't be written.
 
 Its time follows the number of changes and builds. Ten million of the example's changes take about 4
-seconds and 950 MB for one machine count, and 150 MB for each other count. Speculating on a backlog
-with thousands of machines can cancel billions of builds, which takes minutes or more.
+seconds and 1 GB for three rows, and 75 MB for each other row. Each return of a change takes 16 bytes
+while its row is played. Speculating on a backlog with thousands of machines can cancel billions of
+builds, which takes minutes or more.
 
 ## The scenario
 Copy [examples/team.json](examples/team.json), or pass `-` to read standard input. An unknown name
@@ -59,7 +60,10 @@ is an error. Chances go from 0 to 1.
 | `stages[].spread_minutes` | A run takes up to this much less or more, evenly spread (0) |
 | `stages[].fault_chance` | The chance that a change has a real fault which this stage catches (0) |
 | `stages[].flake_chance` | The chance that a run of this stage fails for no reason (0) |
+| `stages[].can_rerun` | With `false`, this stage is never rerun (`true`) |
 | `machines` | The machine counts to compare |
+| `reruns` | The limits on reruns to compare, each from 0 to 10, such as `[0, 1, 2]` (no reruns) |
+| `resubmit_minutes` | The whole minutes, from 1 to a billion, until a wrongly rejected change comes back (never) |
 
 ## The strategies
 - **Serial** builds the oldest change, lands or rejects it, and goes on. It uses one machine.
@@ -69,38 +73,62 @@ is an error. Chances go from 0 to 1.
 - **Speculative** builds each change on top of those ahead of it, as soon as a machine is free. When
   a build fails, those stacked on it are discarded, and start again without its change.
 
+## Reruns and coming back
+With `reruns`, each strategy and machine count has a row for each limit. A stage that fails runs
+again at once on the same machine, with a new time and a new chance to flake, until it passes or has
+been rerun that many times. Each stage of each build has the full limit, and a real fault uses it
+all. A build hasn't failed until a stage's last run has.
+
+With `resubmit_minutes`, a wrongly rejected change joins the back of the queue that long after each
+rejection, and its builds have fresh times and flakes. A faulty change never comes back.
+
 ## The report
-- **Time to land** runs from arrival to landing, and covers only the changes that landed. If many
-  are still waiting at the end, the queue isn't keeping up, and the times grow with `--days`.
-- **Wrongly rejected** changes were good, and lost to a flake.
+- **Time to land** runs from first arrival to landing, and covers only the changes that landed. If
+  many are still waiting at the end, the queue isn't keeping up, and the times grow with `--days`.
+  **Oldest still waiting** runs from first arrival too.
+- **Wrongly rejected** changes were good, lost to a flake, and aren't back by the end. Each change is
+  counted once, by where it stands then.
+- **Resubmissions**, shown with `resubmit_minutes`, is how many times changes came back.
 - **Wasted** hours neither landed a change nor rejected a faulty one. They went to builds that were
   *canceled* because one below them failed, even if they had already finished, to batches that
-  failed and were *split*, and to builds that *flaked* and rejected a good change.
+  failed and were *split*, and to builds that *flaked* and rejected a good change. A build's
+  reruns are wasted if the build is.
+- **Rerunning**, shown with `reruns`, is the part of `hours` that went to second and later runs of
+  stages, whatever came of the build. A canceled or unfinished build counts what it had spent.
 
 ## What's proved, and what's only tested
 These are proved of the queue that all the strategies use:
 - A change lands only after a passing build of exactly the resulting set of changes.
-- No build in the queue contains a rejected change.
-- Each change that has arrived is just one of landed, rejected and waiting.
+- No build in the queue contains a rejected change while it's away. So once back, it can only land
+  by a new build.
+- Each change that has arrived is just one of landed, rejected and waiting. However often it comes
+  back, it's in the queue at most once, and lands at most once.
 - Running builds never outnumber machines.
-- A faulty change never lands.
+- A faulty change never lands, whatever the reruns, and never comes back.
+- The rightly rejected changes are all faulty, and the wrongly rejected are all good.
 - A change is rejected only after a failed build of just the landed changes and itself.
 - A build's fault is the earliest among the changes that it contains, and never another change's.
   So a good change is rejected only if its own build flaked.
 
+It's proved that a build records no more reruns of a stage than the limit that it's given, and none
+of a stage that can't be rerun. That its time and result come from just those runs is only tested.
+
 These are proved of whole forecasts:
-- Every row is played on the same changes, and is given the strategy and machine count that it names.
-  That the simulation then follows that strategy, with that many machines, is only tested.
+- Every row is played on the same changes, and is given the strategy, machine count and limit on
+  reruns that it names. That the simulation then follows those three is only tested.
 - The landed, rejected and waiting add up to all the changes, if those arrive by the last day's end.
   That invented changes do is only tested.
-- As many are rightly rejected as there were faulty changes among those decided.
-- If no stage can flake, none is wrongly rejected.
+- If nothing came back, as many are rightly rejected as there were faulty changes among those
+  decided. Otherwise it's only proved that they're no more than all the faulty changes, and, if
+  those arrive in time, fewer by at most the number waiting.
+- If no stage can flake, none is wrongly rejected, and none comes back.
+- Nothing comes back unless the forecast is given a time for that.
 - There are as many times to land as landed changes.
 
 The proofs stop at a forecast's counts, and don't cover how they're printed. They say nothing about
-a run that panics or never ends, or about when a build finishes or a change is decided. Of progress,
-it's only proved that each strategy asks for a build when changes are waiting and the queue has no
-builds, and that the queue acts on a finished bottom build when it's asked to.
+a run that panics or never ends, or about when a build finishes or a change is decided or comes back.
+Of progress, it's only proved that each strategy asks for a build when changes are waiting and the
+queue has no builds, and that the queue acts on a finished bottom build when it's asked to.
 
 That a requested build has a free machine and covers only waiting changes is checked on every call.
 The compiler keeps the program from using the clock, or any randomness that isn't seeded.
@@ -109,9 +137,9 @@ The rest is only tested:
 
 | What | How |
 |-|-|
-| The order of events, the machines in use, the splitting of batches, the stage at which a build fails, the times and the machine hours | Against a slow model and cases worked by hand, and serial waits against queueing theory |
-| The rates of arrivals, faults and flakes, and that flakes are independent between changes, attempts and seeds | Against expected counts and spreads, on fixed seeds, both alone and in whole forecasts |
+| The order of events, the machines in use, the splitting of batches, the stage at which a build fails, reruns, returns, the times and the machine hours | Against a slow model and cases worked by hand, and serial waits against queueing theory |
+| The rates of arrivals, faults and flakes, and that flakes are independent between changes, attempts, reruns and seeds | Against expected counts and spreads, on fixed seeds, both alone and in whole forecasts |
 | The percentiles, and the figure in each column | Against the definition, and reports worked by hand |
 | Reading the scenario and options, with their defaults and limits | By examples. One runs the command for the report above, and compares the two |
 | That the same input gives the same forecast | By running it twice, on up to a million changes |
-| That its time follows the number of changes and builds | By timing it with up to 50,000 machines, and batches of up to a million |
+| That its time follows the number of changes and builds | By timing it with up to 50,000 machines, batches of up to a million, and millions of returns |
