@@ -27,16 +27,16 @@ None.
 - A flake only makes a build fail, and never pass. Changes that are good apart are good together.
 - A build takes no longer for containing more changes. Starting or canceling one takes no time.
 - When an odd batch is halved, the first half is the smaller. Both halves are always built.
-- At one instant, new changes arrive first, then returning ones in the order of their rejection, then
-  builds finish from the bottom up, and then new ones start. A return or a finish at the very end of
-  the last day counts.
+- At one instant, new changes arrive first, then returning ones in the order of their rejection,
+  then builds finish from the bottom up, and then new ones start. A return or a finish at the very
+  end of the last day counts.
 - A change that comes back while its old batch is still being split waits for a later batch.
 - Idle machines aren't counted as waste.
 - A build that's unsettled at the end counts toward `builds` and `hours`, but not toward `wasted`.
-- A faulty change counts as rightly rejected, and stays away, even if a flake failed its build first.
+- A faulty change is rightly rejected, and stays away, even if a flake failed its build first.
 - A limit that's repeated in `reruns` repeats its rows. `null` is a bad value for any field.
 - Hours are each rounded to a tenth, so the parts of `wasted` may add up to 0.1 more or less.
 - A percentile is the smallest time to land that covers at least that share of the landed changes.
 - A scenario is refused if its highest rate, kept up for all the days, would make over a billion
   changes, which wouldn't fit in memory. So that times fit the clock, a run or a period lasts at
-  most a million days, and a stage a billion minutes. Returns don't count toward the billion changes.
+  most a million days, and a stage a billion minutes. Returns don't count as changes.
