@@ -1,7 +1,10 @@
 # Notes
 
 ## Open questions
-None.
+- With `"resubmit_from": "failure"`, what should happen if the wait is over before the change is
+  rejected? The ticket doesn't say. It can't come back while it's still in the queue (rule 3), and
+  its build may yet be discarded. So it comes back at the instant of its rejection, in time for a
+  build or a batch that starts then.
 
 ## Rules that always hold
 1. A change lands only after a passing build of exactly the resulting set of changes. For one that
@@ -14,22 +17,24 @@ None.
 6. Nobody is blamed for another's fault: a change is rejected only when a build of just the landed
    changes and itself has failed.
 7. Every strategy gets the same changes, and the same input gives the same forecast. Arrivals and
-   faults don't depend on `reruns`, `can_rerun` or `resubmit_minutes`.
+   faults don't depend on `reruns`, `can_rerun`, `resubmit_minutes` or `resubmit_from`.
 8. No stage of a build is rerun beyond the limit, or at all if its `can_rerun` is false.
+9. Only wrongly rejected changes come back, and the serial rows are the same with either
+   `resubmit_from`.
 
 ## Other rules
 - Changes are decided in the order that they joined the queue. A build that finishes early frees its
-  machine, and its result waits for those below it. So a change's rejection, from which
-  `resubmit_minutes` runs, may come later than its build's failure.
+  machine, and its result waits for those below it. So a change's rejection may come later than its
+  build's failure. `resubmit_from` says which of the two `resubmit_minutes` runs from.
 - The builds above a failed one are discarded when it fails, without waiting for the rejection.
 - Speculation has no limit on its depth: every free machine starts a build.
 - A run that fails still takes its whole time. If it was the stage's last, later stages are skipped.
 - A flake only makes a build fail, and never pass. Changes that are good apart are good together.
 - A build takes no longer for containing more changes. Starting or canceling one takes no time.
 - When an odd batch is halved, the first half is the smaller. Both halves are always built.
-- At one instant, new changes arrive first, then returning ones in the order of their rejection,
-  then builds finish from the bottom up, and then new ones start. A return or a finish at the very
-  end of the last day counts.
+- At one instant, new changes arrive first. Then builds finish from the bottom up, and changes are
+  decided. Then those whose wait is over come back, in the order of their rejection, and then new
+  builds start. A return or a finish at the very end of the last day counts.
 - A change that comes back while its old batch is still being split waits for a later batch.
 - Idle machines aren't counted as waste.
 - A build that's unsettled at the end counts toward `builds` and `hours`, but not toward `wasted`.
