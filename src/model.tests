@@ -2,7 +2,7 @@
 // which checks the brief's rules as it goes. The model calls none of the program's functions.
 import random
 import ./pipeline { RerunLimit, Stage }
-import ./simulation { World }
+import ./simulation { ResubmitFrom, World }
 import ./strategy { Strategy }
 import ./usage { Fate }
 import ./workload { Change }
@@ -100,7 +100,11 @@ fn Model.decide(edit self, job: Job) {
     expect @jobs.all(other => not other.contents.has(id))
     @charge(if @is_good(id) { :flaked } else { :caught }, job)
     @rejected.push(id)
-    if @is_good(id) and @world.resubmit_after is some(delay) { @returns.push((id, @now + delay)) }
+    @waiting.retain(other => other != id)
+    if @is_good(id) and @world.resubmit_after is some(delay) {
+      due = delay + if @world.resubmit_from is :failure { job.ends } else { @now }
+      if due <= @now { @bring_back(id) } else { @returns.push((id, due)) }
+    }
   } else {
     @charge(:split, job)
     @groups.insert(0, group[group.size / 2..])
@@ -186,7 +190,8 @@ test "the simulation matches the model" (
   away: Few,
 ) {
   resubmit_after: Duration? = each(none, away * 1m, away * 15m)
-  world = World { ..small_world(seed, pace, is_flaky, has_spread), resubmit_after }
+  resubmit_from = each(ResubmitFrom.all)
+  world = World { ..small_world(seed, pace, is_flaky, has_spread), resubmit_after, resubmit_from }
   machines = each(few_machines, world.changes.size)
   rerun_limit = each(0, 1, any_limit)
   for chosen in [Strategy.serial, :batched(batch_size), :speculative] {
@@ -229,6 +234,18 @@ test "batches of one, and speculation on one machine, are serial testing" (seed:
   serial = simulation.play(world, :serial, 1)
   expect simulation.play(world, :batched(1), 4) == serial
   expect simulation.play(world, :speculative, 1) == serial
+}
+
+test "serial testing is the same whichever moment starts the wait" (
+  seed: Int,
+  pace: Few,
+  has_spread: Bool,
+  rerun_limit: RerunLimit,
+  away: Few,
+) {
+  world = World { ..small_world(seed, pace, true, has_spread), resubmit_after: away * 1m }
+  expect simulation.play(World { ..world, resubmit_from: :failure }, :serial, 1, rerun_limit)
+    == simulation.play(World { ..world, resubmit_from: :rejection }, :serial, 1, rerun_limit)
 }
 
 test "serial testing waits as long as queueing theory says" {

@@ -6,12 +6,18 @@ import ./timetable { Timetable }
 import ./usage { Usage, fate_of_settled }
 import ./workload { Change }
 
+// What starts a wrongly rejected change's wait to come back.
+pub type ResubmitFrom =
+  | rejection
+  | failure  // of the build that got it rejected
+
 // All that's the same for every strategy. The changes are in their order of arrival.
 pub data World {
   changes: List<Change>,
   stages: List<Stage>,
   ends: Duration,
   resubmit_after: Duration? = none,  // With none, a wrongly rejected change never comes back.
+  resubmit_from: ResubmitFrom = :rejection,
 }
 
 pub data Forecast {
@@ -84,9 +90,9 @@ pub fn play(
 
     simulation.now = time
     simulation.admit_arrivals(world)
-    simulation.admit_returns()
     simulation.finish_builds()
     simulation.settle_builds(world)
+    simulation.admit_returns()
     simulation.start_builds(world)
   }
 
@@ -123,6 +129,7 @@ fn Simulation.admit_arrivals(edit self, world: World) {
   }
 }
 
+// A change's wait may be over before it's rejected, so this has to follow the settling of builds.
 fn Simulation.admit_returns(edit self) {
   claim if (old @queue).is_free_of_flakes() { @queue.is_free_of_flakes() }
 
@@ -149,7 +156,17 @@ fn Simulation.settle_builds(edit self, world: World) {
     @planner.observe(build)
     fate = fate_of_settled(build)
     @usage.charge(fate, build, @now)
-    if fate is :flaked and world.resubmit_after is some(delay) { @returns.push_back(@now + delay) }
+    if fate is :flaked and world.resubmit_after is some(delay) {
+      // Either way, the returns stay in order. A failure discards every build above it, so the next
+      // build to reject a change can't have started before this one failed.
+      wait_starts = match world.resubmit_from {
+        :rejection => @now
+        :failure => build.finishes()
+      }
+
+      @returns.push_back(wait_starts + delay)
+    }
+
     for id in @queue.landed[@times_to_land.size..] {
       @times_to_land.push(@now - @queue.changes[id].arrived)
     }

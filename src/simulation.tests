@@ -147,3 +147,88 @@ test "the oldest waiting change may be at the back of the line" {
   forecast = play(world_with_returns([(0m, none), (80m, none)], 1.0, 100m), :serial, 1)
   expect forecast.waiting == 2 and forecast.oldest_wait == 100m
 }
+
+const flaky_then_slow: List<Stage> = [
+  Stage { minutes: 10.0, flake_chance: 0.5 },
+  Stage { minutes: 90.0 },
+]
+
+// That many of the builds that end with this change flake, and the next passes with no rerun.
+fn good_change(arrived: Duration, flakes: Size, rerun_limit: RerunLimit = 0) -> Change {
+  var luck: u64 = 0
+  loop {
+    runs = List.filled_by(flakes + 1, attempt => {
+      pipeline.run(flaky_then_slow, none, luck, attempt, rerun_limit)
+    })
+
+    if runs.find_where(run => run.passes()) == flakes and runs[flakes].reruns.is_empty() {
+      return Change { arrived, luck }
+    }
+
+    luck += 1
+  }
+}
+
+fn world_waiting_from_failure(take changes: List<Change>, delay: Duration) -> World {
+  World {
+    changes,
+    stages: flaky_then_slow,
+    ends: 24h,
+    resubmit_after: delay,
+    resubmit_from: :failure,
+  }
+}
+
+test "the wait runs from the failure or from the rejection" {
+  // The second change's build fails at 9:10, and it's rejected at 10:30.
+  (resubmit_from, back) =
+    each((ResubmitFrom.failure, 11h + 10m), (ResubmitFrom.rejection, 12h + 30m))
+  world =
+    world_waiting_from_failure([good_change(8h + 50m, flakes: 0), good_change(9h, flakes: 1)], 2h)
+  expect play(World { ..world, resubmit_from }, :speculative, 2).times_to_land
+    == [100m, back + 100m - 9h]
+}
+
+test "a change whose wait is already over comes back as it's rejected, and no sooner" {
+  // The second change's build fails at 10m, and it's rejected at 100m.
+  (delay, back) = each((1m, 100m), (89m, 100m), (90m, 100m), (91m, 101m))
+  world =
+    world_waiting_from_failure([good_change(0m, flakes: 0), good_change(0m, flakes: 1)], delay)
+  expect play(world, :speculative, 3).times_to_land == [100m, back + 100m]
+  expect play(World { ..world, ends: back }, :speculative, 3).resubmissions == 1
+  expect play(World { ..world, ends: back - 1us }, :speculative, 3).resubmissions == 0
+}
+
+test "the wait runs from the failure of the stage's last run" {
+  // The second change's runs fail at 10m, 20m and 30m.
+  world = world_waiting_from_failure(
+    [good_change(0m, flakes: 0), good_change(0m, flakes: 1, rerun_limit: 2)],
+    2h,
+  )
+  expect play(world, :speculative, 2, rerun_limit: 2).times_to_land == [100m, 30m + 2h + 100m]
+}
+
+test "a failed build that's later discarded starts no wait" {
+  // The second change's build fails at 10m, and is discarded at 100m. Its next fails at 110m.
+  faulty = Change { ..good_change(0m, flakes: 0), fault: 1 }
+  forecast =
+    play(world_waiting_from_failure([faulty, good_change(0m, flakes: 2)], 2h), :speculative, 2)
+  expect forecast.times_to_land == [110m + 2h + 100m] and forecast.resubmissions == 1
+}
+
+test "a failed batch starts no wait" {
+  // AB fails at 10m. B fails on top of A at 20m, and is rejected when A lands at 110m.
+  world = world_waiting_from_failure([good_change(0m, flakes: 0), good_change(0m, flakes: 2)], 2h)
+  expect play(world, :batched(2), 2).times_to_land == [110m, 20m + 2h + 100m]
+}
+
+test "a change that comes back as it's rejected is in time for a batch that starts then" {
+  // B is rejected at 110m, just as C arrives.
+  changes: List<Change> = [
+    good_change(0m, flakes: 0),
+    good_change(0m, flakes: 2),
+    good_change(110m, flakes: 0),
+  ]
+  expect play(world_waiting_from_failure(changes, each(1m, 90m)), :batched(2), 2).times_to_land
+    == [110m, 100m, 210m]
+}
