@@ -64,6 +64,7 @@ is an error. Chances go from 0 to 1.
 | `machines` | The machine counts to compare |
 | `reruns` | The limits on reruns to compare, each from 0 to 10, such as `[0, 1, 2]` (no reruns) |
 | `resubmit_minutes` | The whole minutes, from 1 to a billion, until a wrongly rejected change comes back (never) |
+| `resubmit_from` | What those minutes run from, `"rejection"` or `"failure"`. It needs `resubmit_minutes` (`"rejection"`) |
 
 ## The strategies
 - **Serial** builds the oldest change, lands or rejects it, and goes on. It uses one machine.
@@ -81,6 +82,12 @@ all. A build hasn't failed until a stage's last run has.
 
 With `resubmit_minutes`, a wrongly rejected change joins the back of the queue that long after each
 rejection, and its builds have fresh times and flakes. A faulty change never comes back.
+
+A change is only rejected once those ahead of it are decided, which may be well after its build
+failed. With `"resubmit_from": "failure"`, the wait runs from that failure. So with 120 minutes, a
+change whose build fails at 9:10, and which is rejected at 10:30, comes back at 11:10 and not 12:30.
+If the wait is over first, it comes back as it's rejected. The failure of a batch that's then split,
+or of a build that's later discarded, starts no wait. The serial rows are the same either way.
 
 ## The report
 - **Time to land** runs from first arrival to landing, and covers only the changes that landed. If

@@ -3,7 +3,7 @@ import json { Json }
 import ./merge_queue { Machines }
 import ./pipeline { RerunLimit, Stage }
 import ./report { Row }
-import ./simulation { World }
+import ./simulation { ResubmitFrom, World }
 import ./strategy { BatchSize, Strategy }
 import ./workload { Days, Schedule }
 
@@ -18,7 +18,10 @@ pub data Scenario {
   machines: MachineCounts,
   reruns: RerunLimits? = none,
   resubmit_minutes: ResubmitMinutes? = none,
+  resubmit_from: ResubmitFrom? = none,
 }
+  where resubmit_from is none or resubmit_minutes is not none,
+    "resubmit_from needs resubmit_minutes"
 
 Scenario is Json { null_is_none = false }
 
@@ -48,6 +51,7 @@ pub fn Scenario.invent_world(self, days: Days, seed: Int) -> World {
     stages: @stages,
     ends: days * 24h,
     resubmit_after: @resubmit_minutes.map(minutes => minutes * 1m),
+    resubmit_from: @resubmit_from else :rejection,
   }
 }
 

@@ -32,6 +32,22 @@ expect refused_at("5]", `5], "resubmit_minutes": ` + each("1", "1000000000")) is
 expect refused_at("5]", `5], "resubmit_minutes": ` + each("0", "1000000001", "1.5", `"1"`, "null"))
   == "resubmit_minutes"
 
+test "resubmit_from is one of two words" {
+  start = `5], "resubmit_minutes": 60, "resubmit_from": `
+  expect refused_at("5]", start + each(`"rejection"`, `"failure"`)) is none
+  bad = each(
+    `"Failure"`,
+    `""`,
+    "null",
+    "1",
+    "true",
+    `["failure"]`,
+    `{"failure": null}`,
+    `{"failure": []}`,
+  )
+  expect refused_at("5]", start + bad) == "resubmit_from"
+}
+
 expect parse(smallest.replace("2", "1e300")).invent_world(1, 1) fails TooManyChanges {}
 
 // The first period fills both days, so the second counts toward the limit but makes no changes.
@@ -49,6 +65,7 @@ test "what's left out has the README's default" {
   expect team.stages
     == [Stage { minutes: 9.0, spread_minutes: 0.0, fault_chance: 0.0, flake_chance: 0.0 }]
   expect team.stages[0].can_rerun and team.reruns is none and team.resubmit_minutes is none
+  expect team.invent_world(1, 1).resubmit_from is :rejection
 }
 
 test "reruns and returns leave the invented changes alone" (seed: Int) {
@@ -56,6 +73,7 @@ test "reruns and returns leave the invented changes alone" (seed: Int) {
   edited = plain
     .replace("9", `9, "can_rerun": false`)
     .replace("5]", `5], "reruns": [2], "resubmit_minutes": 60`)
+    .replace("60", each("60", `60, "resubmit_from": "failure"`))
   expect parse(edited).invent_world(2, seed).changes == parse(plain).invent_world(2, seed).changes
 }
 
