@@ -72,9 +72,13 @@ second_chances='"reruns": [0, 2], "resubmit_minutes": 5,'
 check 200000   3        32        '--days 30 --batch-size 1000000' "$second_chances"
 check 50000    300      50000     '--days 1' "$second_chances"
 
+from_failure="$second_chances"' "resubmit_from": "failure",'
+check 50000    300      50000     '--days 1' "$from_failure"
+
 # Here a few changes come back millions of times.
 failures='"flake_chance":1 "fault_chance":0.1'
 check 1000     3        2         '--days 30' "$second_chances"
+check 1000     3        2         '--days 30' "$from_failure"
 
 # Here thousands of builds fail while one below them runs.
 power=6 failures='"fault_chance":0.99995 "fault_chance":0'
