@@ -145,6 +145,7 @@ The rest is only tested:
 | What | How |
 |-|-|
 | The order of events, the machines in use, the splitting of batches, the stage at which a build fails, reruns, returns, the times and the machine hours | Against a slow model and cases worked by hand, and serial waits against queueing theory |
+| That the serial rows are the same with either `resubmit_from` | By playing generated changes both ways |
 | The rates of arrivals, faults and flakes, and that flakes are independent between changes, attempts, reruns and seeds | Against expected counts and spreads, on fixed seeds, both alone and in whole forecasts |
 | The percentiles, and the figure in each column | Against the definition, and reports worked by hand |
 | Reading the scenario and options, with their defaults and limits | By examples. One runs the command for the report above, and compares the two |
