@@ -114,31 +114,31 @@ These are proved of the queue that all the strategies use:
 - A faulty change never lands, whatever the reruns, and never comes back.
 - The rightly rejected changes are all faulty, and the wrongly rejected are all good.
 - A change is rejected only after a failed build of just the landed changes and itself.
-- A build's fault is the earliest among the changes that it contains, and never another change's.
-  So a good change is rejected only if its own build flaked.
+- A good change is rejected only if its own build flaked, and never for another change's fault.
 
-It's proved that a build records no more reruns of a stage than the limit that it's given, and none
-of a stage that can't be rerun. That its time and result come from just those runs is only tested.
+Those rules rely on each new build having a free machine, and adding only waiting changes. That's
+checked whenever a build starts, and the program would stop if it weren't so.
 
 These are proved of whole forecasts:
 - Every row is played on the same changes, and is given the strategy, machine count and limit on
-  reruns that it names. That the simulation then follows those three is only tested.
-- The landed, rejected and waiting add up to all the changes, if those arrive by the last day's end.
-  That invented changes do is only tested.
-- If nothing came back, as many are rightly rejected as there were faulty changes among those
-  decided. Otherwise it's only proved that they're no more than all the faulty changes, and, if
-  those arrive in time, fewer by at most the number waiting.
-- If no stage can flake, none is wrongly rejected, and none comes back.
-- Nothing comes back unless the forecast is given a time for that.
+  reruns that it names. That it then follows those three is only tested.
+- The landed, rejected and waiting add up to all the changes.
+- The number rightly rejected is at most the number of faulty changes, and falls short of it by no
+  more than the number waiting.
+- If no stage can flake, no change is wrongly rejected, and none comes back.
+- No change comes back in a forecast that has no wait to resubmit.
 - There are as many times to land as landed changes.
 
-The proofs stop at a forecast's counts, and don't cover how they're printed. They say nothing about
-a run that panics or never ends, or about when a build finishes or a change is decided or comes back.
-Of progress, it's only proved that each strategy asks for a build when changes are waiting and the
-queue has no builds, and that the queue acts on a finished bottom build when it's asked to.
+The rules about all the changes, or all the faulty ones, assume that they arrive by the last day's
+end. That invented changes do is only tested.
 
-That a requested build has a free machine and covers only waiting changes is checked on every call.
-The compiler keeps the program from using the clock, or any randomness that isn't seeded.
+It's also proved that a build records no more reruns of a stage than its limit, and none of a stage
+that can't be rerun. That its time and result come from just those runs is only tested. The compiler
+keeps the program from using the clock, or any randomness that isn't seeded.
+
+The proofs don't say whether or when a waiting change is decided, or a wrongly rejected one comes
+back. So the waits that `resubmit_minutes` and `resubmit_from` set are only tested. Nor do the proofs
+cover how the figures are printed, or rule out a crash or a run that never ends.
 
 The rest is only tested:
 
