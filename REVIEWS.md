@@ -1,5 +1,57 @@
 # Reviews
 
+## 2027-01-08, at b6eebb2
+One bug was found. This review looked where the one below didn't.
+
+### Bug: some stage times with decimals add canceled builds that shouldn't exist
+Run this with `tmp/main - --days 1 --seed 29`. It has two changes, and every build fails after 10
+minutes.
+
+    {"arrivals": [{"hours": 1, "per_hour": 2}, {"hours": 23, "per_hour": 0}],
+     "stages": [{"minutes": 8.3}, {"minutes": 1.7, "flake_chance": 1}],
+     "machines": [2], "resubmit_minutes": 10}
+
+- **The right answer** for the speculative row is 142 builds, with 1 canceled. After the first
+  failure, each change comes back at the instant that the other's build fails. NOTES.md says that at
+  one instant builds finish, then changes come back, and then builds start, so no more are canceled.
+  The program does print that for stages of 8 and 2 minutes, or 8.4 and 1.6, which make the same
+  10-minute builds.
+- **The program printed** 281 builds, with 140 canceled.
+
+It happens to ordinary scenarios too, with the default options:
+
+| Scenario | Row | Canceled | Should be | As it prints with |
+|-|-|-|-|-|
+| A | speculative | 2,249 | 1,838 | stages of 8 and 2 minutes |
+| B | speculative | 932 | 479 | stages of 83 and 166, `per_hour` 0.8, `hours` 240 and `--days 900` |
+| B | batches of 8 | 2,192 | 1,581 | the same, which is B on a clock that's ten times slower |
+
+    A: {"arrivals": [{"per_hour": 4}], "machines": [8], "resubmit_minutes": 10,
+        "stages": [{"minutes": 8.3}, {"minutes": 1.7, "flake_chance": 0.2}]}
+    B: {"arrivals": [{"per_hour": 8}], "machines": [2], "reruns": [2],
+        "stages": [{"minutes": 8.3, "fault_chance": 0.1}, {"minutes": 16.6}]}
+
+It isn't sampling noise: A's count was 11% to 28% too high on each of 100 seeds. `builds` is too
+high as well. Other figures may shift a little, but A's wasted hours were right on average. It was
+seen with 1.1, 8.3 and 16.6 minutes, and needs events that should fall at one instant. It wasn't
+seen with whole minutes, or once A's second stage had a spread.
+
+### What was tried
+- **A clock that's ten times slower,** which should change no count. It changed some in 60 of 800
+  scenarios with tenths of a minute, all by the bug above, and in none of 400 with whole minutes.
+- **Rows that have to agree,** on 500 scenarios: batches of 1, one machine and serial; a row alone
+  and among others; and a limit of 0 against stages that can't be rerun. They all did.
+- **2,000 seeds,** consecutive, negative and 2^32 apart. The example's arrivals, faults, and serial
+  and speculative wrong rejections had the expected means and spreads, and neighbors were unrelated.
+- **Options and streams:** odd numbers, repeated and misspelled options, negative zero, Windows line
+  ends, UTF-16, a slow pipe, and closed input or output. Each gave a forecast or a clear refusal.
+  Signals stop a long run, and the 15 given cases pass.
+- **Wide scenarios:** 1,419 rows for a year took 4 seconds, and 8,760 periods for ten years took
+  under one. Time also grows with the stages: 1,000 of them, on a backlog with 200 machines, took 32
+  seconds for 25 million builds.
+
+There's nothing new for the owner to decide. The three points below still stand.
+
 ## 2027-01-08, at d589efa
 No bug was found.
 
