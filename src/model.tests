@@ -145,8 +145,7 @@ fn Model.new_job(self, group: [Int], take contents: Set<Int>) -> Job {
     most_runs = if stage.can_rerun { 1 + @rerun_limit } else { 1 }
     for number in 1..=most_runs {
       starts = job.ends
-      minutes = stage.minutes + stage.spread_minutes * (2.0 * rng.float() - 1.0)
-      job.ends += ((minutes * 60e6).ceil().to_int() else panic("stages are short")) * 1us
+      job.ends += time_of_run(stage, rng.float())
       if number > 1 { job.reruns.push((starts, job.ends)) }
       job.passes = not is_broken and not rng.chance(stage.flake_chance)
       if job.passes { break }
@@ -158,25 +157,43 @@ fn Model.new_job(self, group: [Int], take contents: Set<Int>) -> Job {
   job
 }
 
+// With no spread, the time comes from the digits of the minutes, and nothing is rounded.
+fn time_of_run(stage: Stage, draw: F64) -> Duration {
+  if stage.spread_minutes == 0.0 {
+    (digits, exponent) = stage.minutes.decimal_digits() else panic("minutes are finite")
+    return digits * 10.pow(exponent + 6) * 60us
+  }
+
+  minutes = stage.minutes + stage.spread_minutes * (2.0 * draw - 1.0)
+  ((minutes * 60e6).ceil().to_int() else panic("stages are short")) * 1us
+}
+
 type Few = Int where 1 <= it <= 6
 
-// Changes arrive on whole minutes, so without a spread, events often tie.
-fn small_world(seed: Int, pace: Few, is_flaky: Bool, has_spread: Bool) -> World {
+// Changes arrive and stages end on whole beats, so without a spread, events often tie. A beat's
+// minutes have up to six decimals.
+fn small_world(
+  seed: Int,
+  pace: Few,
+  is_flaky: Bool,
+  has_spread: Bool,
+  beat: Duration = 1m,
+) -> World {
   var rng = random.new(seed), changes = List<Change>(), arrived = 0s
   for _ in 0..30 {
-    arrived += rng.below(pace + 1) * 1m
+    arrived += rng.below(pace + 1) * beat
     fault: Size? = if rng.chance(0.15) { rng.below(3) } else { none }
     changes.push(Change { arrived, fault, luck: rng.next() })
   }
 
-  stages = [1.0, 2.0, 4.0].map(minutes => Stage {
+  stages = [1, 2, 4].map(beats => F64.from_decimal(beats * beat / 60us, -6)).map(minutes => Stage {
     minutes,
     spread_minutes: if has_spread { minutes * 0.9 } else { 0.0 },
     flake_chance: if is_flaky { 0.1 } else { 0.0 },
     can_rerun: rng.chance(0.7),
   })
 
-  World { changes, stages, ends: arrived + rng.below(120) * 1m }
+  World { changes, stages, ends: arrived + rng.below(120) * beat }
 }
 
 test "the simulation matches the model" (
@@ -188,10 +205,14 @@ test "the simulation matches the model" (
   batch_size: Few,
   any_limit: RerunLimit,
   away: Few,
+  decimals: Few,
 ) {
-  resubmit_after: Duration? = each(none, away * 1m, away * 15m)
+  var rng = random.new(seed)
+  beat = each(1m, (1 + rng.below(10.pow(decimals + 1))) * (1m / 10.pow(decimals)))
+  resubmit_after: Duration? = each(none, away * beat, away * 15 * beat)
   resubmit_from = each(ResubmitFrom.all)
-  world = World { ..small_world(seed, pace, is_flaky, has_spread), resubmit_after, resubmit_from }
+  plain = small_world(seed, pace, is_flaky, has_spread, beat)
+  world = World { ..plain, resubmit_after, resubmit_from }
   machines = each(few_machines, world.changes.size)
   rerun_limit = each(0, 1, any_limit)
   for chosen in [Strategy.serial, :batched(batch_size), :speculative] {

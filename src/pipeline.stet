@@ -104,9 +104,29 @@ fn Stage.draw_failure(self, has_fault: Bool, edit rng: random.Rng) -> Outcome? {
   if has_fault { :found_fault } else if rng.chance(@flake_chance) { :flaked } else { none }
 }
 
-// This rounds up to the clock's next tick, so that every build takes some time.
+// If the minutes have up to six decimals, and are at most a million, this is exactly their time.
+spec fn is_as_written(time: Duration, minutes: F64) -> Bool {
+  every millionths in 1..=1_000_000_000_000 {
+    if minutes == F64(millionths) / 1e6 { time == millionths * 60us }
+  }
+}
+
 fn Stage.draw_duration(self, edit rng: random.Rng) -> Duration {
-  minutes = @minutes + @spread_minutes * (2.0 * rng.float() - 1.0)
+  claim if @spread_minutes == 0.0 { is_as_written(result, @minutes) }
+
+  duration_of(@minutes + @spread_minutes * (2.0 * rng.float() - 1.0))
+}
+
+// This rounds up to the clock's next tick, so that every build takes some time.
+fn duration_of(minutes: F64) -> Duration {
+  claim is_as_written(result, minutes)
+
+  // The timetable relies on this, to tell a discarded build from the one that takes its place.
+  claim result >= 1us
+
+  // With its spread, a run of a stage of a million minutes may take nearly two million.
+  claim if 0.0 <= minutes <= 2e6 { (F64(result.micros()) - minutes * 60e6).abs() <= 1.0 }
+
   micros = (minutes * 60e6).ceil().to_int() else panic("a stage's minutes are in range")
   micros * 1us
 }

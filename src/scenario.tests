@@ -1,3 +1,4 @@
+import random
 import ./workload { Period }
 
 const smallest = `{"arrivals": [{"per_hour": 2}], "stages": [{"minutes": 9}], "machines": [3, 5]}`
@@ -66,6 +67,40 @@ test "what's left out has the README's default" {
     == [Stage { minutes: 9.0, spread_minutes: 0.0, fault_chance: 0.0, flake_chance: 0.0 }]
   expect team.stages[0].can_rerun and team.reruns is none and team.resubmit_minutes is none
   expect team.invent_world(1, 1).resubmit_from is :rejection
+}
+
+// Reads a stage with these minutes, and has a fault fail it three times.
+fn expect_each_run_takes(minutes: Str, time: Duration) {
+  stages = parse(smallest.replace("9", minutes)).stages
+  run = pipeline.run(stages, fault: 0, luck: 1, rerun_limit: 2)
+  expect (minutes, run.duration) == (minutes, 3 * time)
+  expect run.reruns.map(rerun => (rerun.starts, rerun.ends))
+    == [(time, 2 * time), (2 * time, 3 * time)]
+}
+
+test "a stage with no spread takes exactly the minutes that were written" (seed: Int) {
+  var rng = random.new(seed)
+  for whole_digits in 0..=6 {
+    for decimals in 1..=6 {
+      scale = 10.pow(decimals)
+      digits = 1 + rng.below(10.pow(whole_digits) * scale)
+      time = digits * (1m / scale)
+      expect_each_run_takes("{digits / scale}.{(digits % scale).zero_pad(decimals)}", time)
+      expect_each_run_takes("{digits}e-{decimals}", time)
+    }
+  }
+}
+
+test "the ends of the range of exact times are exact" {
+  expect_each_run_takes("0.000001", 60us)
+  expect_each_run_takes("999999.999999", 1_000_000m - 60us)
+  expect_each_run_takes("1000000.000000", 1_000_000m)
+}
+
+test "whole minutes are exact up to the longest stage" (seed: Int) {
+  var rng = random.new(seed)
+  minutes = each(1 + rng.below(1_000_000_000), 999_999_999, 1_000_000_000)
+  expect_each_run_takes("{minutes}", minutes * 1m)
 }
 
 test "reruns and returns leave the invented changes alone" (seed: Int) {
