@@ -21,6 +21,8 @@
 8. No stage of a build is rerun beyond the limit, or at all if its `can_rerun` is false.
 9. Only wrongly rejected changes come back, and the serial rows are the same with either
    `resubmit_from`.
+10. Each run or rerun of a stage with no spread takes exactly its `minutes`, as written, for up to a
+    million minutes with up to six decimals. Every run takes at least a microsecond.
 
 ## Other rules
 - Changes are decided in the order that they joined the queue. A build that finishes early frees its

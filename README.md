@@ -66,6 +66,12 @@ is an error. Chances go from 0 to 1.
 | `resubmit_minutes` | The whole minutes, from 1 to a billion, until a wrongly rejected change comes back (never) |
 | `resubmit_from` | What those minutes run from, `"rejection"` or `"failure"`. It needs `resubmit_minutes` (`"rejection"`) |
 
+The clock counts microseconds. Each run or rerun of a stage with no spread takes exactly its
+`minutes`, as written, for any time up to a million minutes with up to six decimals. So stages of 8.3
+and 1.7 minutes end at the same instant as one of 10, and 8.300001 is longer than 8.3. Other runs'
+times may be off by a microsecond, or by more only if the stage's `minutes` are above a million.
+Every run takes at least a microsecond.
+
 ## The strategies
 - **Serial** builds the oldest change, lands or rejects it, and goes on. It uses one machine.
 - **Batched** builds whatever is waiting together, up to the batch size. A batch that fails is
@@ -136,6 +142,14 @@ It's also proved that a build records no more reruns of a stage than its limit, 
 that can't be rerun. That its time and result come from just those runs is only tested. The compiler
 keeps the program from using the clock, or any randomness that isn't seeded.
 
+These are proved of the time that's drawn for one run of a stage:
+- With no spread, it's exactly the stage's minutes, for up to a million with up to six decimals.
+- It's at least a microsecond.
+- Putting up to two million drawn minutes on the clock changes them by at most a microsecond.
+
+Reading the minutes from the scenario, drawing within a spread, and adding up a build's runs are only
+tested.
+
 The proofs don't say whether or when a waiting change is decided, or a wrongly rejected one comes
 back. So the waits that `resubmit_minutes` and `resubmit_from` set are only tested. Nor do the proofs
 cover how the figures are printed, or rule out a crash or a run that never ends.
@@ -145,6 +159,7 @@ The rest is only tested:
 | What | How |
 |-|-|
 | The order of events, the machines in use, the splitting of batches, the stage at which a build fails, reruns, returns, the times and the machine hours | Against a slow model and cases worked by hand, and serial waits against queueing theory |
+| That times with decimals stay exact from the scenario's text to a build's end, and that events which they put at one instant keep their order | On generated times with one to six decimals, and against the slow model, which works from their digits |
 | That the serial rows are the same with either `resubmit_from` | By playing generated changes both ways |
 | The rates of arrivals, faults and flakes, and that flakes are independent between changes, attempts, reruns and seeds | Against expected counts and spreads, on fixed seeds, both alone and in whole forecasts |
 | The percentiles, and the figure in each column | Against the definition, and reports worked by hand |

@@ -165,7 +165,7 @@ fn time_of_run(stage: Stage, draw: F64) -> Duration {
   }
 
   minutes = stage.minutes + stage.spread_minutes * (2.0 * draw - 1.0)
-  ((minutes * 60e6).ceil().to_int() else panic("stages are short")) * 1us
+  ((minutes * 60e6).round().to_int() else panic("stages are short")) * 1us
 }
 
 type Few = Int where 1 <= it <= 6

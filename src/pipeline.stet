@@ -117,7 +117,7 @@ fn Stage.draw_duration(self, edit rng: random.Rng) -> Duration {
   duration_of(@minutes + @spread_minutes * (2.0 * rng.float() - 1.0))
 }
 
-// This rounds up to the clock's next tick, so that every build takes some time.
+// A float may be just above or below the decimal that was written, so this takes the nearest tick.
 fn duration_of(minutes: F64) -> Duration {
   claim is_as_written(result, minutes)
 
@@ -127,6 +127,6 @@ fn duration_of(minutes: F64) -> Duration {
   // With its spread, a run of a stage of a million minutes may take nearly two million.
   claim if 0.0 <= minutes <= 2e6 { (F64(result.micros()) - minutes * 60e6).abs() <= 1.0 }
 
-  micros = (minutes * 60e6).ceil().to_int() else panic("a stage's minutes are in range")
-  micros * 1us
+  micros = (minutes * 60e6).round().to_int() else panic("a stage's minutes are in range")
+  max(micros, 1) * 1us
 }
