@@ -1,10 +1,7 @@
 # Notes
 
 ## Open questions
-- With `"resubmit_from": "failure"`, what should happen if the wait is over before the change is
-  rejected? The ticket doesn't say. It can't come back while it's still in the queue (rule 3), and
-  its build may yet be discarded. So it comes back at the instant of its rejection, in time for a
-  build or a batch that starts then.
+None.
 
 ## Rules that always hold
 1. A change lands only after a passing build of exactly the resulting set of changes. For one that
@@ -37,6 +34,8 @@
 - At one instant, new changes arrive first. Then builds finish from the bottom up, and changes are
   decided. Then those whose wait is over come back, in the order of their rejection, and then new
   builds start. A return or a finish at the very end of the last day counts.
+- A change whose wait is over before its rejection comes back at the instant of its rejection, in
+  time for a build or a batch that starts then.
 - A change that comes back while its old batch is still being split waits for a later batch.
 - Idle machines aren't counted as waste.
 - A build that's unsettled at the end counts toward `builds` and `hours`, but not toward `wasted`.
