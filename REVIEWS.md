@@ -1,7 +1,7 @@
 # Reviews
 
 ## 2027-01-08, at b6eebb2
-One bug was found. This review looked where the one below didn't.
+One bug was found, and has since been fixed. This review looked where the one below didn't.
 
 ### Bug: some stage times with decimals add canceled builds that shouldn't exist
 Run this with `tmp/main - --days 1 --seed 29`. It has two changes, and every build fails after 10
