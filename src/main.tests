@@ -1,11 +1,29 @@
 // These tests run the real main on a simulated machine.
 import server/scenarios { CommandResult, run_command, start_command }
+import ./draft { Draft }
 
 const team = `{"arrivals": [{"per_hour": 2}], "machines": [3], `
   + `"stages": [{"minutes": 20, "flake_chance": 0.1}]}`
 
 fn with_tool(scene: fn()) {
   scenarios.run(main, autostart: false, files: [("team.json", team)], scene)
+}
+
+// The command's first word says where it reads the scenario, which is a file or "-".
+pub fn expect_report(command: Str, draft: Draft, expected: Str) {
+  (source, _) = command.cut(' ')
+  with_tool(() => {
+    if source != "-" { scenarios.write_file(source, draft.json()) }
+    outcome = run_command(command, input: if source == "-" { draft.json() } else { "" })
+    expect outcome == CommandResult { exit_code: 0, stdout: expected }
+  })
+}
+
+fn expect_refusal_naming(word: Str, draft: Draft) {
+  with_tool(() => {
+    outcome = run_command("-", input: draft.json())
+    expect outcome.exit_code == 2 and outcome.stdout == "" and outcome.stderr.contains(word)
+  })
 }
 
 fn refusal(message: Str) -> CommandResult {
@@ -51,6 +69,7 @@ test "with no arrivals, there are no percentiles" with scenarios {
 test "bad input is refused, with its reason" with scenarios {
   with_tool(() => {
     expect run_command("x") == refusal(`"x": no such file or folder`)
+    expect run_command("missing.json") == refusal(`"missing.json": no such file or folder`)
     expect run_command("-", input: team.replace("0.1", "10"))
       == refusal(`"stages[0].flake_chance": must be a chance from 0 to 1`)
     expect run_command("-", input: "").exit_code == 2
@@ -84,6 +103,14 @@ test "resubmit_from is refused by name if it's bad, or without resubmit_minutes"
   })
 }
 
+test "a misspelled field is refused by name" with scenarios {
+  expect_refusal_naming("flaky_chance", Draft { stages: `[{"minutes": 10, "flaky_chance": 0.1}]` })
+}
+
+test "a rate that would make over a billion changes is refused" with scenarios {
+  expect_refusal_naming("billion", Draft { arrivals: `[{"per_hour": 500000}]` })
+}
+
 test "a damaged scenario gives a forecast or a refusal" (position: u16, new_byte: u8?)
     with scenarios {
   var damaged = copy team.bytes
@@ -104,7 +131,7 @@ test "lost output is reported" with scenarios {
   })
 }
 
-fn expect_report(command: Str, input: Str, expected: Str) {
+fn expect_output(command: Str, input: Str, expected: Str) {
   with_tool(() => {
     expect run_command(command, input: input) == CommandResult { exit_code: 0, stdout: expected }
   })
@@ -123,7 +150,7 @@ test "each limit on reruns has a row, and a stage can opt out" with scenarios {
     }
     """
 
-  expect_report("- --days 1 --batch-size 8 --seed 414", input, """
+  expect_output("- --days 1 --batch-size 8 --seed 414", input, """
     4 changes in 1 day, 2 with a real fault
 
     Time to land
@@ -166,7 +193,7 @@ test "limits keep their order, and unfinished builds count their reruns so far" 
     }
     """
 
-  expect_report("- --days 1 --batch-size 4 --seed 2", input, """
+  expect_output("- --days 1 --batch-size 4 --seed 2", input, """
     14 changes in 1 day, 7 with a real fault
 
     Time to land
@@ -221,7 +248,7 @@ test "changes come back without reruns" with scenarios {
     }
     """
 
-  expect_report("- --days 1 --batch-size 8 --seed 1", input, """
+  expect_output("- --days 1 --batch-size 8 --seed 1", input, """
     4 changes in 1 day, 0 with a real fault
 
     Time to land
@@ -259,7 +286,7 @@ test "reruns and returns work together" with scenarios {
     }
     """
 
-  expect_report("- --days 1 --batch-size 4 --seed 3", input, """
+  expect_output("- --days 1 --batch-size 4 --seed 3", input, """
     11 changes in 1 day, 4 with a real fault
 
     Time to land
@@ -307,7 +334,7 @@ test "with no reruns and nothing back in time, the example keeps its figures" wi
     }
     """
 
-  expect_report("- --days 90 --batch-size 8 --seed 1", input, """
+  expect_output("- --days 90 --batch-size 8 --seed 1", input, """
     3,546 changes in 90 days, 208 with a real fault
 
     Time to land
@@ -342,7 +369,7 @@ test "a wait from the failure brings a speculative change back sooner" with scen
     }
     """
 
-  expect_report("- --days 1 --batch-size 8 --seed 29", input, """
+  expect_output("- --days 1 --batch-size 8 --seed 29", input, """
     2 changes in 1 day, 0 with a real fault
 
     Time to land
@@ -377,7 +404,7 @@ test "a wait from the rejection is the default" with scenarios {
     }
     """
 
-  expect_report("- --days 1 --batch-size 8 --seed 29", input, """
+  expect_output("- --days 1 --batch-size 8 --seed 29", input, """
     2 changes in 1 day, 0 with a real fault
 
     Time to land
@@ -412,7 +439,7 @@ test "a discarded build's failure starts no wait" with scenarios {
     }
     """
 
-  expect_report("- --days 1 --batch-size 8 --seed 80", input, """
+  expect_output("- --days 1 --batch-size 8 --seed 80", input, """
     2 changes in 1 day, 0 with a real fault
 
     Time to land
@@ -451,7 +478,7 @@ test "a wait from the failure works with faults and reruns" with scenarios {
     }
     """
 
-  expect_report("- --days 1 --batch-size 4 --seed 1", input, """
+  expect_output("- --days 1 --batch-size 4 --seed 1", input, """
     33 changes in 1 day, 7 with a real fault
 
     Time to land
@@ -498,7 +525,7 @@ test "a wait from the failure applies to a month of batches and speculation" wit
     }
     """
 
-  expect_report("- --days 30 --batch-size 8 --seed 1", input, """
+  expect_output("- --days 30 --batch-size 8 --seed 1", input, """
     1,195 changes in 30 days, 46 with a real fault
 
     Time to land
@@ -532,7 +559,7 @@ test "stages of 8.3 and 1.7 minutes cancel no more than 10-minute builds do" wit
     }
     """
 
-  expect_report("- --days 1 --batch-size 8 --seed 29", input, """
+  expect_output("- --days 1 --batch-size 8 --seed 29", input, """
     2 changes in 1 day, 0 with a real fault
 
     Time to land
@@ -566,7 +593,7 @@ test "stage times with decimals add no canceled builds to an ordinary forecast" 
     }
     """
 
-  expect_report("- --days 90 --batch-size 8 --seed 1", input, """
+  expect_output("- --days 90 --batch-size 8 --seed 1", input, """
     8,732 changes in 90 days, 0 with a real fault
 
     Time to land
@@ -600,7 +627,7 @@ test "stage times with decimals add no canceled batches when they're rerun" with
     }
     """
 
-  expect_report("- --days 10 --batch-size 8 --seed 1", input, """
+  expect_output("- --days 10 --batch-size 8 --seed 1", input, """
     1,920 changes in 10 days, 172 with a real fault
 
     Time to land
@@ -635,7 +662,7 @@ test "stage times with decimals keep in step with a wait from the failure" with 
     }
     """
 
-  expect_report("- --days 7 --batch-size 4 --seed 3", input, """
+  expect_output("- --days 7 --batch-size 4 --seed 3", input, """
     655 changes in 7 days, 0 with a real fault
 
     Time to land
@@ -669,7 +696,7 @@ test "stage times with decimals that a float puts too low keep in step too" with
     }
     """
 
-  expect_report("- --days 7 --batch-size 8 --seed 1", input, """
+  expect_output("- --days 7 --batch-size 8 --seed 1", input, """
     679 changes in 7 days, 0 with a real fault
 
     Time to land
@@ -703,7 +730,7 @@ test "a millionth of a minute puts events at different instants" with scenarios 
     }
     """
 
-  expect_report("- --days 1 --batch-size 8 --seed 29", input, """
+  expect_output("- --days 1 --batch-size 8 --seed 29", input, """
     2 changes in 1 day, 0 with a real fault
 
     Time to land
@@ -737,7 +764,7 @@ test "a stage that's shorter than a microsecond still gives a forecast" with sce
     }
     """
 
-  expect_report("- --days 1 --batch-size 8 --seed 1", input, """
+  expect_output("- --days 1 --batch-size 8 --seed 1", input, """
     83 changes in 1 day, 0 with a real fault
 
     Time to land
@@ -773,7 +800,7 @@ test "a change whose wait is over is in time for the builds that start at its re
     }
     """
 
-  expect_report("- --days 2 --batch-size 8 --seed 1", input, """
+  expect_output("- --days 2 --batch-size 8 --seed 1", input, """
     82 changes in 2 days, 0 with a real fault
 
     Time to land
