@@ -69,7 +69,7 @@ test "a good change comes back as often as all its stage's runs flake" {
   for row in scenario.compare(team.invent_world(200, each(1, 2, 3)), team.machines, 1, [0, 1, 3]) {
     forecast = row.forecast
     rejections = forecast.resubmissions + forecast.wrongly_rejected
-    chance = 0.5.powi(1 + row.rerun_limit)
+    chance = 0.5.powi(1 + (row.rerun_limit else 0))
     expect forecast.landed > 9000
     expect deviations(rejections, rejections + forecast.landed, chance).abs() < 4.0
   }

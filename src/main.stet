@@ -20,8 +20,8 @@ Options is cli.Cli { file as "SCENARIO" }
 fn forecast(options: Options) -> Text {
   team = scenario.parse(io.reader_or_stdin(options.file.path()).read_all())
   world = team.invent_world(options.days, options.seed)
-  rows = scenario.compare(world, team.machines, options.batch_size, team.reruns else [0])
-  report.render(world, rows, shows_reruns: team.reruns is not none)
+  rows = scenario.compare(world, team.machines, options.batch_size, team.reruns)
+  report.render(world, rows)
 }
 
 fn main() -> u8 {

@@ -4,29 +4,25 @@ import ./pipeline { RerunLimit }
 import ./simulation { Forecast, World }
 import ./strategy { Strategy }
 
-pub data Row { strategy: Strategy, machines: Int, rerun_limit: RerunLimit = 0, forecast: Forecast }
+pub data Row {
+  strategy: Strategy,
+  machines: Int,
+  rerun_limit: RerunLimit? = none,  // none if the scenario leaves out `reruns`
+  forecast: Forecast,
+}
+
+// A heading, and the cell under it for each row.
+type Column { heading: Text, cells: List<Text>, alignment: unicode.Align = :right }
 
 type Percent = Int where 1 <= it <= 100
 
-pub fn render(world: World, rows: [Row], shows_reruns: Bool = false) -> Text {
-  shows_returns = world.resubmit_after is not none
+pub fn render(world: World, rows: [Row]) -> Text {
+  labels = label_columns(rows)
   sections = [
     summary(world),
-    titled_table("Time to land", time_headings, rows, shows_reruns, time_cells),
-    titled_table(
-      "Changes",
-      change_headings(shows_returns),
-      rows,
-      shows_reruns,
-      forecast => change_cells(forecast, shows_returns),
-    ),
-    titled_table(
-      "Builds and machine hours",
-      machine_headings(shows_reruns),
-      rows,
-      shows_reruns,
-      forecast => machine_cells(forecast, shows_reruns),
-    ),
+    titled_table("Time to land", labels + time_columns(rows)),
+    titled_table("Changes", labels + change_columns(world, rows)),
+    titled_table("Builds and machine hours", labels + machine_columns(rows)),
   ]
   sections.join("\n")
 }
@@ -38,75 +34,81 @@ fn summary(world: World) -> Text {
   "{changes} in {days}, {faulty.with_commas()} with a real fault\n"
 }
 
-const time_headings: List<Text> = ["p50", "p90", "p99", "max", "oldest still waiting"]
+fn shows_reruns(rows: [Row]) -> Bool { rows.all(row => row.rerun_limit is not none) }
 
-fn time_cells(forecast: Forecast) -> List<Text> {
-  times = forecast.times_to_land.sorted()
-  var cells = [50, 90, 99, 100].map(percent => percentile(times, percent))
-  cells.push(forecast.oldest_wait)
-  cells.map(time => time.map(duration_text) else "-")
-}
-
-fn change_headings(shows_returns: Bool) -> List<Text> {
-  var headings: List<Text> = ["landed", "rightly rejected", "wrongly rejected", "waiting"]
-  if shows_returns { headings.push("resubmissions") }
-  headings
-}
-
-fn change_cells(forecast: Forecast, shows_returns: Bool) -> List<Text> {
-  var counts: List<Int> = [
-    forecast.landed,
-    forecast.rightly_rejected,
-    forecast.wrongly_rejected,
-    forecast.waiting,
+fn label_columns(rows: [Row]) -> List<Column> {
+  strategies = rows.map(row => strategy_text(row.strategy))
+  var columns: List<Column> = [
+    Column { heading: "strategy", cells: strategies, alignment: :left },
+    count_column("machines", rows.map(row => row.machines)),
   ]
-  if shows_returns { counts.push(forecast.resubmissions) }
-  counts.map(count => count.with_commas())
-}
-
-fn machine_headings(shows_reruns: Bool) -> List<Text> {
-  var headings: List<Text> = [
-    "builds", "canceled", "hours", "wasted", "= canceled", "+ split", "+ flaked",
-  ]
-  if shows_reruns { headings.push("rerunning") }
-  headings
-}
-
-fn machine_cells(forecast: Forecast, shows_reruns: Bool) -> List<Text> {
-  usage = forecast.usage
-  builds = [usage.total_builds(), usage.builds(:canceled)]
-  var hours: List<F64> = [
-    usage.total_hours(),
-    usage.wasted_hours(),
-    usage.hours(:canceled),
-    usage.hours(:split),
-    usage.hours(:flaked),
-  ]
-  if shows_reruns { hours.push(usage.rerunning_hours()) }
-  builds.map(count => count.with_commas()) + hours.map(amount => "{amount.to_fixed(1)}h")
-}
-
-fn titled_table(
-  title: Str,
-  headings: [Text],
-  rows: [Row],
-  shows_reruns: Bool,
-  cells: fn(Forecast) -> List<Text>,
-) -> Text {
-  var header: List<Text> = ["strategy", "machines"]
-  if shows_reruns { header.push("reruns") }
-  header.extend(headings)
-  alignments =
-    List<unicode.Align>.filled_by(header.size, at => if at == 0 { :left } else { :right })
-
-  var lines: List<List<Text>> = [header]
-  for row in rows {
-    var labels: List<Text> = [strategy_text(row.strategy), row.machines.with_commas()]
-    if shows_reruns { labels.push("{row.rerun_limit}") }
-    lines.push(labels + cells(row.forecast))
+  if shows_reruns(rows) {
+    columns.push(count_column("reruns", rows.filter_map(row => row.rerun_limit)))
   }
 
-  "{title}\n{unicode.format_table(lines, alignments)}"
+  columns
+}
+
+fn time_columns(rows: [Row]) -> List<Column> {
+  to_land = rows.map(row => percentiles_of(row.forecast.times_to_land))
+  [
+    duration_column("p50", to_land.map(times => times.p50)),
+    duration_column("p90", to_land.map(times => times.p90)),
+    duration_column("p99", to_land.map(times => times.p99)),
+    duration_column("max", to_land.map(times => times.max)),
+    duration_column("oldest still waiting", rows.map(row => row.forecast.oldest_wait)),
+  ]
+}
+
+fn change_columns(world: World, rows: [Row]) -> List<Column> {
+  var columns: List<Column> = [
+    count_column("landed", rows.map(row => row.forecast.landed)),
+    count_column("rightly rejected", rows.map(row => row.forecast.rightly_rejected)),
+    count_column("wrongly rejected", rows.map(row => row.forecast.wrongly_rejected)),
+    count_column("waiting", rows.map(row => row.forecast.waiting)),
+  ]
+  if world.resubmit_after is not none {
+    columns.push(count_column("resubmissions", rows.map(row => row.forecast.resubmissions)))
+  }
+
+  columns
+}
+
+fn machine_columns(rows: [Row]) -> List<Column> {
+  usages = rows.map(row => row.forecast.usage)
+  var columns: List<Column> = [
+    count_column("builds", usages.map(usage => usage.total_builds())),
+    count_column("canceled", usages.map(usage => usage.builds(:canceled))),
+    hours_column("hours", usages.map(usage => usage.total_hours())),
+    hours_column("wasted", usages.map(usage => usage.wasted_hours())),
+    hours_column("= canceled", usages.map(usage => usage.hours(:canceled))),
+    hours_column("+ split", usages.map(usage => usage.hours(:split))),
+    hours_column("+ flaked", usages.map(usage => usage.hours(:flaked))),
+  ]
+  if shows_reruns(rows) {
+    columns.push(hours_column("rerunning", usages.map(usage => usage.rerunning_hours())))
+  }
+
+  columns
+}
+
+fn count_column(heading: Str, counts: [Int]) -> Column {
+  Column { heading, cells: counts.map(count => count.with_commas()) }
+}
+
+fn duration_column(heading: Str, durations: [Duration?]) -> Column {
+  Column { heading, cells: durations.map(duration => duration.map(duration_text) else "-") }
+}
+
+fn hours_column(heading: Str, amounts: [F64]) -> Column {
+  Column { heading, cells: amounts.map(hours => "{hours.to_fixed(1)}h") }
+}
+
+fn titled_table(title: Str, columns: [Column]) -> Text {
+  var lines: List<List<Text>> = [columns.map(column => column.heading)]
+  for row in 0..columns[0].cells.size { lines.push(columns.map(column => column.cells[row])) }
+
+  "{title}\n{unicode.format_table(lines, columns.map(column => column.alignment))}"
 }
 
 fn strategy_text(chosen: Strategy) -> Text {
@@ -114,6 +116,18 @@ fn strategy_text(chosen: Strategy) -> Text {
     :serial => "serial"
     :batched(size) => "batches of {size}"
     :speculative => "speculative"
+  }
+}
+
+type Percentiles { p50: Duration?, p90: Duration?, p99: Duration?, max: Duration? }
+
+fn percentiles_of(times: [Duration]) -> Percentiles {
+  sorted = times.sorted()
+  Percentiles {
+    p50: percentile(sorted, 50),
+    p90: percentile(sorted, 90),
+    p99: percentile(sorted, 99),
+    max: percentile(sorted, 100),
   }
 }
 

@@ -60,19 +60,19 @@ pub fn compare(
   world: World,
   machine_counts: [Machines],
   batch_size: BatchSize,
-  rerun_limits: [RerunLimit] = [0],
+  rerun_limits: RerunLimits? = none,
 ) -> List<Row> {
-  claim result.size == (1 + 2 * machine_counts.size) * rerun_limits.size
+  claim result.size == (1 + 2 * machine_counts.size) * (rerun_limits?.size else 1)
 
   // Every strategy gets the same changes.
   claim every row in result {
-    row.forecast == simulation.play(world, row.strategy, row.machines, row.rerun_limit)
+    row.forecast == simulation.play(world, row.strategy, row.machines, row.rerun_limit else 0)
   }
 
   var rows = play_rows(world, :serial, 1, rerun_limits)
   for turn, chosen in [Strategy.batched(batch_size), :speculative] {
     for done, machines in machine_counts {
-      invariant rows.size == (1 + turn * machine_counts.size + done) * rerun_limits.size
+      invariant rows.size == (1 + turn * machine_counts.size + done) * (rerun_limits?.size else 1)
 
       rows.append(play_rows(world, chosen, machines, rerun_limits))
     }
@@ -85,9 +85,12 @@ fn play_rows(
   world: World,
   strategy: Strategy,
   machines: Machines,
-  rerun_limits: [RerunLimit],
+  rerun_limits: RerunLimits?,
 ) -> List<Row> {
-  rerun_limits.map(rerun_limit => Row {
+  limits = rerun_limits
+    else return [Row { strategy, machines, forecast: simulation.play(world, strategy, machines) }]
+
+  limits.map(rerun_limit => Row {
     strategy,
     machines,
     rerun_limit,
