@@ -2,7 +2,8 @@
 // which checks the brief's rules as it goes. The model calls none of the program's functions.
 import random
 import ./pipeline { RerunLimit, Stage }
-import ./simulation { ResubmitFrom, World }
+import ./returns { ResubmitFrom, ResubmitWait }
+import ./simulation { World }
 import ./strategy { Strategy }
 import ./usage { Fate }
 import ./workload { Change }
@@ -101,8 +102,8 @@ fn Model.decide(edit self, job: Job) {
     @charge(if @is_good(id) { :flaked } else { :caught }, job)
     @rejected.push(id)
     @waiting.retain(other => other != id)
-    if @is_good(id) and @world.resubmit_after is some(delay) {
-      due = delay + if @world.resubmit_from is :failure { job.ends } else { @now }
+    if @is_good(id) and @world.resubmit_wait is some(wait) {
+      due = wait.length + if wait.from is :failure { job.ends } else { @now }
       if due <= @now { @bring_back(id) } else { @returns.push((id, due)) }
     }
   } else {
@@ -209,10 +210,10 @@ test "the simulation matches the model" (
 ) {
   var rng = random.new(seed)
   beat = each(1m, (1 + rng.below(10.pow(decimals + 1))) * (1m / 10.pow(decimals)))
-  resubmit_after: Duration? = each(none, away * beat, away * 15 * beat)
-  resubmit_from = each(ResubmitFrom.all)
+  wait_length: Duration? = each(none, away * beat, away * 15 * beat)
+  from = each(ResubmitFrom.all)
   plain = small_world(seed, pace, is_flaky, has_spread, beat)
-  world = World { ..plain, resubmit_after, resubmit_from }
+  world = World { ..plain, resubmit_wait: wait_length.map(length => ResubmitWait { length, from }) }
   machines = each(few_machines, world.changes.size)
   rerun_limit = each(0, 1, any_limit)
   for chosen in [Strategy.serial, :batched(batch_size), :speculative] {
@@ -264,9 +265,13 @@ test "serial testing is the same whichever moment starts the wait" (
   rerun_limit: RerunLimit,
   away: Few,
 ) {
-  world = World { ..small_world(seed, pace, true, has_spread), resubmit_after: away * 1m }
-  expect simulation.play(World { ..world, resubmit_from: :failure }, :serial, 1, rerun_limit)
-    == simulation.play(World { ..world, resubmit_from: :rejection }, :serial, 1, rerun_limit)
+  world = small_world(seed, pace, true, has_spread)
+  forecasts = [ResubmitFrom.failure, :rejection].map(from => {
+    resubmit_wait = ResubmitWait { length: away * 1m, from }
+    simulation.play(World { ..world, resubmit_wait }, :serial, 1, rerun_limit)
+  })
+
+  expect forecasts[0] == forecasts[1]
 }
 
 test "serial testing waits as long as queueing theory says" {

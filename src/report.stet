@@ -67,7 +67,7 @@ fn change_columns(world: World, rows: [Row]) -> List<Column> {
     count_column("wrongly rejected", rows.map(row => row.forecast.wrongly_rejected)),
     count_column("waiting", rows.map(row => row.forecast.waiting)),
   ]
-  if world.resubmit_after is not none {
+  if world.resubmit_wait is not none {
     columns.push(count_column("resubmissions", rows.map(row => row.forecast.resubmissions)))
   }
 

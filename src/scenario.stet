@@ -3,7 +3,8 @@ import json { Json }
 import ./merge_queue { Machines }
 import ./pipeline { RerunLimit, Stage }
 import ./report { Row }
-import ./simulation { ResubmitFrom, World }
+import ./returns { ResubmitFrom, ResubmitWait }
+import ./simulation { World }
 import ./strategy { BatchSize, Strategy }
 import ./workload { Days, Schedule }
 
@@ -50,9 +51,13 @@ pub fn Scenario.invent_world(self, days: Days, seed: Int) -> World {
     changes: workload.invent(@arrivals, @stages, days, seed),
     stages: @stages,
     ends: days * 24h,
-    resubmit_after: @resubmit_minutes.map(minutes => minutes * 1m),
-    resubmit_from: @resubmit_from else :rejection,
+    resubmit_wait: @resubmit_wait(),
   }
+}
+
+fn Scenario.resubmit_wait(self) -> ResubmitWait? {
+  minutes = try @resubmit_minutes
+  ResubmitWait { length: minutes * 1m, from: @resubmit_from else :rejection }
 }
 
 // Serial testing can only use one machine, so it's played once.

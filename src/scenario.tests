@@ -66,7 +66,9 @@ test "what's left out has the README's default" {
   expect team.stages
     == [Stage { minutes: 9.0, spread_minutes: 0.0, fault_chance: 0.0, flake_chance: 0.0 }]
   expect team.stages[0].can_rerun and team.reruns is none and team.resubmit_minutes is none
-  expect team.invent_world(1, 1).resubmit_from is :rejection
+  expect team.invent_world(1, 1).resubmit_wait is none
+  expect Scenario { ..team, resubmit_minutes: 60 }.invent_world(1, 1).resubmit_wait
+    == ResubmitWait { length: 1h, from: :rejection }
 }
 
 // Reads a stage with these minutes, and has a fault fail it three times.

@@ -1,23 +1,18 @@
 // Plays changes through a queue, by jumping from each arrival, return or finish to the next.
 import ./merge_queue { Machines, Queue, count_faulty }
 import ./pipeline { RerunLimit, Stage, can_flake }
+import ./returns { ResubmitWait, Returns }
 import ./strategy { Planner, Strategy }
 import ./timetable { Timetable }
 import ./usage { Usage, fate_of_settled }
 import ./workload { Change }
-
-// What starts a wrongly rejected change's wait to come back.
-pub type ResubmitFrom =
-  | rejection
-  | failure  // of the build that got it rejected
 
 // All that's the same for every strategy. The changes are in their order of arrival.
 pub data World {
   changes: List<Change>,
   stages: List<Stage>,
   ends: Duration,
-  resubmit_after: Duration? = none,  // With none, a wrongly rejected change never comes back.
-  resubmit_from: ResubmitFrom = :rejection,
+  resubmit_wait: ResubmitWait? = none,  // With none, a wrongly rejected change never comes back.
 }
 
 pub data Forecast {
@@ -37,14 +32,17 @@ type Simulation {
   queue: Queue,
   planner: Planner,
   rerun_limit: RerunLimit,
+  returns: Returns,
   timetable: Timetable = Timetable(),
   now: Duration = 0s,
-  attempts: List<Int> = [],            // for each change, how many builds have had it as their last
-  returns: Deque<Duration> = Deque(),  // when the wrongly rejected come back, soonest first
+  attempts: List<Int> = [],  // for each change, how many builds have had it as their last
   times_to_land: List<Duration> = [],
   usage: Usage = Usage(),
 }
   claim @times_to_land.size == @queue.landed.size
+
+  // The returns pair off with the wrongly rejected changes, unless those never come back.
+  claim @returns.times.size == if @returns.wait is none { 0 } else { @queue.wrongly_rejected.size }
 
 pub fn play(
   world: World,
@@ -57,20 +55,20 @@ pub fn play(
     result.decided() + result.waiting == world.changes.size
   }
 
-  // Just the faulty changes are rightly rejected, and all of them unless they're waiting. If none
-  // came back, the decided changes are the first to have arrived.
+  // Just the faulty changes are rightly rejected, and all of them unless they're waiting.
   claim result.rightly_rejected <= count_faulty(world.changes)
   claim if world.changes.all(change => change.arrived <= world.ends) {
     count_faulty(world.changes) <= result.rightly_rejected + result.waiting
   }
 
+  // If none came back, the decided changes are the first to have arrived.
   claim result.decided() <= world.changes.size
   claim if result.resubmissions == 0 {
     result.rightly_rejected == count_faulty(world.changes[..result.decided()])
   }
 
   // Nothing comes back unless the scenario says so.
-  claim if world.resubmit_after is none { result.resubmissions == 0 }
+  claim if world.resubmit_wait is none { result.resubmissions == 0 }
 
   // The percentiles cover as many changes as landed.
   claim result.times_to_land.size == result.landed
@@ -80,18 +78,24 @@ pub fn play(
     result.wrongly_rejected == 0 and result.resubmissions == 0
   }
 
-  var simulation = Simulation { queue: Queue(machines), planner: Planner(strategy), rerun_limit }
+  var simulation = Simulation {
+    queue: Queue(machines),
+    planner: Planner(strategy),
+    rerun_limit,
+    returns: Returns(world.resubmit_wait),
+  }
+
   while simulation.next_event(world) is some(time) and time <= world.ends {
     invariant simulation.queue.changes.is_prefix_of(world.changes)
     invariant if not can_flake(world.stages) { simulation.queue.is_free_of_flakes() }
-    invariant if world.resubmit_after is none {
-      simulation.returns.size == 0 and simulation.queue.resubmissions() == 0
+    invariant if world.resubmit_wait is none {
+      simulation.returns.wait is none and simulation.queue.resubmissions() == 0
     }
 
     simulation.now = time
     simulation.admit_arrivals(world)
     simulation.finish_builds()
-    simulation.settle_builds(world)
+    simulation.settle_builds()
     simulation.admit_returns()
     simulation.start_builds(world)
   }
@@ -108,7 +112,7 @@ fn Simulation.next_event(self, world: World) -> Duration? {
   }
 
   arrival = world.changes.get(@queue.changes.size)?.arrived
-  sooner(arrival, sooner(@returns.first(), @timetable.next_finish()))
+  sooner(arrival, sooner(@returns.next_due(), @timetable.next_finish()))
 }
 
 fn sooner(time: Duration?, other: Duration?) -> Duration? {
@@ -129,16 +133,6 @@ fn Simulation.admit_arrivals(edit self, world: World) {
   }
 }
 
-// A change's wait may be over before it's rejected, so this has to follow the settling of builds.
-fn Simulation.admit_returns(edit self) {
-  claim if (old @queue).is_free_of_flakes() { @queue.is_free_of_flakes() }
-
-  while @returns.first() is some(time) and time <= @now {
-    @returns.pop_front()
-    @queue.resubmit()
-  }
-}
-
 // This goes from the bottom up, and a failure cuts the stack short as it goes.
 fn Simulation.finish_builds(edit self) {
   claim if (old @queue).is_free_of_flakes() { @queue.is_free_of_flakes() }
@@ -149,28 +143,34 @@ fn Simulation.finish_builds(edit self) {
   }
 }
 
-fn Simulation.settle_builds(edit self, world: World) {
+fn Simulation.settle_builds(edit self) {
   claim if (old @queue).is_free_of_flakes() { @queue.is_free_of_flakes() }
 
   while @queue.settle() is some(build) {
-    @planner.observe(build)
+    invariant if (old @queue).is_free_of_flakes() { @queue.is_free_of_flakes() }
+
     fate = fate_of_settled(build)
+    @planner.observe(build)
     @usage.charge(fate, build, @now)
-    if fate is :flaked and world.resubmit_after is some(delay) {
-      // Either way, the returns stay in order. A failure discards every build above it, so the next
-      // build to reject a change can't have started before this one failed.
-      wait_starts = match world.resubmit_from {
-        :rejection => @now
-        :failure => build.finishes()
-      }
-
-      @returns.push_back(wait_starts + delay)
-    }
-
-    for id in @queue.landed[@times_to_land.size..] {
-      @times_to_land.push(@now - @queue.changes[id].arrived)
-    }
+    if fate is :flaked { @returns.schedule(failed: build.finishes(), rejected: @now) }
   }
+
+  record_landings(edit @times_to_land, @queue, @now)
+}
+
+// Adds a time to land for each change that has just landed.
+fn record_landings(edit times: List<Duration>, queue: Queue, now: Duration) {
+  claim times.size == queue.landed.size
+
+  for id in queue.landed[times.size..] { times.push(now - queue.changes[id].arrived) }
+}
+
+// A change's wait may be over before it's rejected, so this has to follow the settling of builds.
+fn Simulation.admit_returns(edit self) {
+  claim if (old @queue).is_free_of_flakes() { @queue.is_free_of_flakes() }
+  claim if @returns.wait is none { @queue.resubmissions() == (old @queue).resubmissions() }
+
+  while @returns.take_due(@now) { @queue.resubmit() }
 }
 
 fn Simulation.start_builds(edit self, world: World) {

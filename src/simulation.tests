@@ -1,4 +1,5 @@
 import ./pipeline { Fault }
+import ./returns { ResubmitFrom }
 import ./usage { Fate }
 
 // A whole build takes 10 minutes, and one that fails its first stage takes 4.
@@ -114,7 +115,7 @@ fn world_with_returns(changes: [(Duration, Fault?)], flake_chance: F64, ends: Du
   World {
     ..world_of(changes, ends),
     stages: [Stage { minutes: 30.0, flake_chance }],
-    resubmit_after: 1h,
+    resubmit_wait: ResubmitWait { length: 1h, from: :rejection },
   }
 }
 
@@ -126,7 +127,8 @@ test "a change comes back with fresh luck until it lands, and is timed from its 
 
 test "a faulty change never comes back, even if a flake failed its build" {
   stages: List<Stage> = [Stage { minutes: 1.0, flake_chance: 1.0 }, Stage { minutes: 1.0 }]
-  forecast = play(World { ..world_of([(0m, 1)]), stages, resubmit_after: 1m }, :serial, 1)
+  resubmit_wait = ResubmitWait { length: 1m, from: :rejection }
+  forecast = play(World { ..world_of([(0m, 1)]), stages, resubmit_wait }, :serial, 1)
   expect forecast.rightly_rejected == 1 and forecast.resubmissions == 0
 }
 
@@ -174,18 +176,17 @@ fn world_waiting_from_failure(take changes: List<Change>, delay: Duration) -> Wo
     changes,
     stages: flaky_then_slow,
     ends: 24h,
-    resubmit_after: delay,
-    resubmit_from: :failure,
+    resubmit_wait: ResubmitWait { length: delay, from: :failure },
   }
 }
 
 test "the wait runs from the failure or from the rejection" {
   // The second change's build fails at 9:10, and it's rejected at 10:30.
-  (resubmit_from, back) =
-    each((ResubmitFrom.failure, 11h + 10m), (ResubmitFrom.rejection, 12h + 30m))
+  (from, back) = each((ResubmitFrom.failure, 11h + 10m), (ResubmitFrom.rejection, 12h + 30m))
   world =
     world_waiting_from_failure([good_change(8h + 50m, flakes: 0), good_change(9h, flakes: 1)], 2h)
-  expect play(World { ..world, resubmit_from }, :speculative, 2).times_to_land
+  resubmit_wait = ResubmitWait { length: 2h, from }
+  expect play(World { ..world, resubmit_wait }, :speculative, 2).times_to_land
     == [100m, back + 100m - 9h]
 }
 
