@@ -5,7 +5,11 @@
 // Each adds the next few waiting changes to a base, which is the landed changes and those of every
 // build below it that hasn't failed. Only the bottom build can decide anything, and by then its
 // base is just what has landed.
+import ./faults {
+  are_good, count_faulty, count_faulty_among, fault_of, is_earlier, is_earliest_fault,
+}
 import ./pipeline { Fault, Run }
+import ./stretches { Stretches }
 import ./workload { Change }
 
 pub type Machines = Int where it >= 1
@@ -48,9 +52,7 @@ pub type Queue {
   pub readonly builds: Deque<Build> = Deque(),          // bottom first
   pub readonly settled_builds: Int = 0,                 // how many have left from the bottom
   pub readonly busy_machines: Size = 0,
-
-  // A place's stretch is it and those just before it that have no earlier fault than it has.
-  stretch_starts: List<Size> = [],
+  stretches: Stretches = Stretches(),  // to find the line's faults quickly
 }
   // Running builds never outnumber machines.
   claim @builds.count(build => build.state is :running) == @busy_machines <= @machines
@@ -82,9 +84,8 @@ pub type Queue {
   claim every build in @builds { is_earliest_fault(build.base_fault, @changes, build.base) }
   claim every build in @builds { build.run.is_possible_with(build.fault) }
 
-  // Each place's stretch is recorded.
-  claim @stretch_starts.size == @line.size
-  claim every place in 0..@line.size { is_stretch(@changes, @line, @stretch_starts[place], place) }
+  // The stretches keep up with the line.
+  claim @stretches.describe(@changes, @line)
 
   // A build ends as its run says, and can't pass if it adds a faulty change. So none of those
   // lands.
@@ -118,51 +119,6 @@ pub type Queue {
   claim every method { lands_only_what_passed(old self, self) }
   claim every method { rejects_only_what_failed_alone(old self, self) }
   claim every method { loses_good_changes_only_to_flakes(old self, self) }
-
-pub spec fn fault_of(changes: [Change], id: Int) -> Fault? { changes.get(id)?.fault }
-
-pub spec fn are_good(changes: [Change], ids: [Int]) -> Bool {
-  every id in ids { 0 <= id < changes.size and changes[id].fault is none }
-}
-
-pub spec fn count_faulty(changes: [Change]) -> Int {
-  changes.count(change => change.fault is not none)
-}
-
-spec fn count_faulty_among(changes: [Change], ids: [Int]) -> Int {
-  ids.count(id => fault_of(changes, id) is not none)
-}
-
-// No change among `ids` has an earlier fault, and unless it's none, one of them has this one.
-pub spec fn is_earliest_fault(fault: Fault?, changes: [Change], ids: [Int]) -> Bool {
-  (every id in ids {
-    0 <= id < changes.size and is_no_later(fault, changes[id].fault)
-  }) and (fault is none or any id in ids { changes[id].fault == fault })
-}
-
-// A stretch goes back as far as it can, to just after an earlier fault.
-spec fn is_stretch(changes: [Change], line: [Int], start: Int, place: Int) -> Bool {
-  0 <= start <= place < line.size
-    and have_none_earlier(changes, line, start, place, fault_of(changes, line[place]))
-    and (start == 0
-      or not is_no_later(fault_of(changes, line[place]), fault_of(changes, line[start - 1])))
-}
-
-spec fn have_none_earlier(
-  changes: [Change],
-  line: [Int],
-  first: Int,
-  end: Int,
-  fault: Fault?,
-) -> Bool {
-  every place in 0..line.size {
-    if first <= place < end { is_no_later(fault, fault_of(changes, line[place])) }
-  }
-}
-
-spec fn is_no_later(fault: Fault?, other: Fault?) -> Bool {
-  other is not some(stage) or (fault is some(earliest) and earliest <= stage)
-}
 
 // Changes land only after a passing build of exactly the resulting set.
 spec fn lands_only_what_passed(before: Queue, after: Queue) -> Bool {
@@ -208,7 +164,7 @@ pub fn Queue.waiting(self) -> [Int] { @line[@first_waiting..] }
 pub fn Queue.arrive(edit self, change: Change) {
   claim @changes == old @changes + [change]
 
-  @stretch_starts.push(@next_stretch_start(change.fault))
+  @stretches.add(@changes, @line, change.fault)
   @line.push(@changes.size)
   @changes.push(change)
 }
@@ -222,33 +178,12 @@ pub fn Queue.resubmit(edit self) {
   claim every build in @builds { not build.contents().has(old @wrongly_rejected[0]) }
 
   id = @wrongly_rejected[0]
-  @stretch_starts.push(@next_stretch_start(@changes[id].fault))
+  @stretches.add(@changes, @line, @changes[id].fault)
   @line.push(id)
   @wrongly_rejected.pop_front()
 }
 
 pub fn Queue.resubmissions(self) -> Int { @line.size - @changes.size }
-
-// Where the stretch of the next place would start, if a change with this fault took it.
-fn Queue.next_stretch_start(self, fault: Fault?) -> Size {
-  var start = @line.size
-  while start > 0 and not is_earlier(@fault_at(start - 1), fault) {
-    invariant have_none_earlier(@changes, @line, start, @line.size, fault)
-
-    start = @stretch_starts[start - 1]
-  }
-
-  start
-}
-
-fn Queue.fault_at(self, place: Size) -> Fault? { @changes[@line[place]].fault }
-
-// Any fault is earlier than none.
-fn is_earlier(fault: Fault?, other: Fault?) -> Bool {
-  stage = fault else return false
-  other_stage = other else return true
-  stage < other_stage
-}
 
 // The place of the first waiting change that no build has added.
 pub fn Queue.first_unbuilt(self) -> Size { @builds.last()?.end else @first_waiting }
@@ -267,34 +202,11 @@ pub spec fn Queue.next_base(self) -> [Int] {
 // The earliest fault that the next build would contain, if it added the changes up to `end`.
 pub fn Queue.next_fault(self, end: Size) -> Fault? {
   require @first_unbuilt() <= end <= @line.size
-  claim if result is none { are_good(@changes, @line[@first_unbuilt()..end]) }
   claim is_earliest_fault(result, @changes, @next_base() + @line[@first_unbuilt()..end])
 
   in_base = @next_base_fault()
-  added = @fault_among(@first_unbuilt(), end)
+  added = @stretches.earliest_fault(@changes, @line, @first_unbuilt(), end)
   if is_earlier(added, in_base) { added } else { in_base }
-}
-
-// A large part of a batch may start many times, so this goes back a stretch at a time. Each has an
-// earlier fault than the last, so there's at most one for each stage, and one with no fault.
-fn Queue.fault_among(self, first: Size, end: Size) -> Fault? {
-  require first <= end <= @line.size
-  claim if result is none { are_good(@changes, @line[first..end]) }
-  claim is_earliest_fault(result, @changes, @line[first..end])
-
-  var earliest: Fault? = none, start = end
-  while start > first {
-    // None of the places that have been passed has an earlier fault.
-    invariant start <= end and have_none_earlier(@changes, @line, start, end, earliest)
-    invariant start == 0 or is_no_later(@fault_at(start - 1), earliest)
-
-    // The fault is that of one of the changes that were asked about.
-    prove @line[first..end][start - 1 - first] == @line[start - 1]
-    earliest = @fault_at(start - 1)
-    start = @stretch_starts[start - 1]
-  }
-
-  earliest
 }
 
 // With no builds, the next base is the landed changes, which have no fault.

@@ -1,5 +1,6 @@
 // Plays changes through a queue, by jumping from each arrival, return or finish to the next.
-import ./merge_queue { Machines, Queue, count_faulty }
+import ./faults { count_faulty }
+import ./merge_queue { Machines, Queue }
 import ./pipeline { RerunLimit, Stage, can_flake }
 import ./returns { ResubmitWait, Returns }
 import ./strategy { Planner, Strategy }
