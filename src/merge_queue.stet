@@ -8,7 +8,7 @@
 import ./faults {
   are_good, count_faulty, count_faulty_among, fault_of, is_earlier, is_earliest_fault,
 }
-import ./pipeline { Fault, Run }
+import ./pipeline { Fault, Course }
 import ./stretches { Stretches }
 import ./workload { Change }
 
@@ -23,12 +23,12 @@ pub data Build {
   end: Size,
   fault: Fault?,  // the earliest fault in the base or in the added changes
   started: Duration,
-  run: Run,
+  course: Course,
   state: State = :running,
 }
 
 pub fn Build.is_failed_batch(self) -> Bool { @state is :failed and @end - @first > 1 }
-pub fn Build.finishes(self) -> Duration { @started + @run.duration }
+pub fn Build.finishes(self) -> Duration { @started + @course.duration }
 
 // Every change that the build tests.
 pub spec fn Build.contents(self) -> [Int] { @base + @added }
@@ -82,18 +82,18 @@ pub type Queue {
   // A build's fault is the earliest of those in its contents, so it has no other change's.
   claim every build in @builds { is_earliest_fault(build.fault, @changes, build.contents()) }
   claim every build in @builds { is_earliest_fault(build.base_fault, @changes, build.base) }
-  claim every build in @builds { build.run.is_possible_with(build.fault) }
+  claim every build in @builds { build.course.is_possible_with(build.fault) }
 
   // The stretches keep up with the line.
   claim @stretches.describe(@changes, @line)
 
-  // A build ends as its run says, and can't pass if it adds a faulty change. So none of those
+  // A build ends as its course says, and can't pass if it adds a faulty change. So none of those
   // lands.
   claim every build in @builds {
-    build.state is :running or (build.state is :passed) == build.run.passes()
+    build.state is :running or (build.state is :passed) == build.course.passes()
   }
   claim every build in @builds {
-    if build.run.passes() { are_good(@changes, build.added) }
+    if build.course.passes() { are_good(@changes, build.added) }
   }
   claim are_good(@changes, @landed)
 
@@ -144,7 +144,7 @@ spec fn loses_good_changes_only_to_flakes(before: Queue, after: Queue) -> Bool {
   every id in after.rejected() {
     before.rejected().has(id)
       or fault_of(after.changes, id) is not none
-      or (before.builds.first() is some(build) and build.run.outcome is :flaked)
+      or (before.builds.first() is some(build) and build.course.outcome is :flaked)
   }
 }
 
@@ -152,7 +152,7 @@ pub spec fn Queue.rejected(self) -> [Int] { @rightly_rejected + @wrongly_rejecte
 
 // No build in the queue flakes, and no good change has ever been rejected.
 pub spec fn Queue.is_free_of_flakes(self) -> Bool {
-  (every build in @builds { build.run.outcome is not :flaked })
+  (every build in @builds { build.course.outcome is not :flaked })
     and @wrongly_rejected.size == 0
     and @resubmissions() == 0
 }
@@ -217,10 +217,10 @@ fn Queue.next_base_fault(self) -> Fault? {
   if top.state is :failed { top.base_fault } else { top.fault }
 }
 
-// Stacks a build that adds the unbuilt changes up to `end`. `run` is how it's going to go.
-pub fn Queue.start(edit self, end: Size, now: Duration, take run: Run) {
+// Stacks a build that adds the unbuilt changes up to `end`. `course` is how it's going to go.
+pub fn Queue.start(edit self, end: Size, now: Duration, take course: Course) {
   require @can_start(), @first_unbuilt() < end <= @line.size
-  proved require run.is_possible_with(@next_fault(end))
+  proved require course.is_possible_with(@next_fault(end))
 
   proof are_not_rejected(self, @first_unbuilt(), end)
   fault = @next_fault(end)
@@ -232,7 +232,7 @@ pub fn Queue.start(edit self, end: Size, now: Duration, take run: Run) {
     end,
     fault,
     started: now,
-    run,
+    course,
   })
 
   @busy_machines += 1
@@ -244,7 +244,7 @@ pub fn Queue.finish(edit self, position: Size) -> List<Build> {
   require position < @builds.size, @builds[position].state is :running
 
   @busy_machines -= 1
-  if @builds[position].run.passes() {
+  if @builds[position].course.passes() {
     @builds[position].state = :passed
     return []
   }

@@ -1,5 +1,5 @@
-const passing = Run { duration: 10m, outcome: :passed }
-const failing = Run { duration: 10m, outcome: :flaked }
+const passing = Course { duration: 10m, outcome: :passed }
+const failing = Course { duration: 10m, outcome: :flaked }
 
 fn queue_of(faults: [Fault?], machines: Machines) -> Queue {
   var queue = Queue(machines)
@@ -8,9 +8,9 @@ fn queue_of(faults: [Fault?], machines: Machines) -> Queue {
 }
 
 // One running build for each of as many good changes.
-fn stack_of(runs: [Run]) -> Queue {
-  var queue = queue_of(List<Fault?>.filled(runs.size, none), runs.size)
-  for id, run in runs { queue.start(id + 1, 0s, run) }
+fn stack_of(courses: [Course]) -> Queue {
+  var queue = queue_of(List<Fault?>.filled(courses.size, none), courses.size)
+  for id, course in courses { queue.start(id + 1, 0s, course) }
   queue
 }
 

@@ -1,4 +1,4 @@
-// The stages of a build, and how one run through them goes.
+// The stages of a build, and its course through them. A run is always one run of one stage.
 import json { Json }
 import random
 
@@ -27,12 +27,13 @@ pub type RerunLimit = Int where 0 <= it <= 10
 // A second or later run of the stage at this position. Its times are from the start of the build.
 pub data Rerun { stage: Size, starts: Duration, ends: Duration }
 
-pub data Run { duration: Duration, outcome: Outcome, reruns: List<Rerun> = [] }
+// How a whole build goes, from its first stage's first run to its end.
+pub data Course { duration: Duration, outcome: Outcome, reruns: List<Rerun> = [] }
 
-pub fn Run.passes(self) -> Bool { @outcome is :passed }
+pub fn Course.passes(self) -> Bool { @outcome is :passed }
 
-// The time that has gone on reruns, once the build has run for this long.
-pub fn Run.time_rerunning(self, elapsed: Duration) -> Duration {
+// The time that has gone on reruns, this long after the build started.
+pub fn Course.time_rerunning(self, elapsed: Duration) -> Duration {
   var total = 0s
   for rerun in @reruns {
     if rerun.starts < elapsed { total += min(rerun.ends, elapsed) - rerun.starts }
@@ -42,7 +43,7 @@ pub fn Run.time_rerunning(self, elapsed: Duration) -> Duration {
 }
 
 // Whether a build with this fault could go this way. Any build can flake.
-pub spec fn Run.is_possible_with(self, fault: Fault?) -> Bool {
+pub spec fn Course.is_possible_with(self, fault: Fault?) -> Bool {
   match @outcome {
     :passed => fault is none
     :found_fault => fault is not none
@@ -61,15 +62,15 @@ pub spec fn are_within_limit(reruns: [Rerun], stages: [Stage], limit: Int) -> Bo
   }
 }
 
-// Runs the stages in turn, and stops at the end of the first one whose last run fails. `luck` and
-// `attempt` decide the flakes and durations, which are new for each attempt.
-pub fn run(
+// A build takes the stages in turn, and stops at the end of the first one whose last run fails.
+// `luck` and `attempt` decide the flakes and durations, which are new for each attempt.
+pub fn draw_course(
   stages: [Stage],
   fault: Fault?,
   luck: u64,
   attempt: Int = 0,
   rerun_limit: RerunLimit = 0,
-) -> Run {
+) -> Course {
   claim result.is_possible_with(fault)
   claim if result.outcome is :flaked { can_flake(stages) }
   claim are_within_limit(result.reruns, stages, rerun_limit)
@@ -86,7 +87,7 @@ pub fn run(
       invariant reruns.count(rerun => rerun.stage == position) + reruns_left
         == if stage.can_rerun { rerun_limit } else { 0 }
 
-      if reruns_left == 0 { return Run { duration, outcome, reruns } }
+      if reruns_left == 0 { return Course { duration, outcome, reruns } }
 
       starts = duration
       duration += stage.draw_duration(edit rng)
@@ -96,7 +97,7 @@ pub fn run(
   }
 
   if fault is not none { panic("a fault belongs to one of the stages") }
-  Run { duration, outcome: :passed, reruns }
+  Course { duration, outcome: :passed, reruns }
 }
 
 // How one run of this stage fails, or none if it passes.
@@ -121,7 +122,7 @@ fn Stage.draw_duration(self, edit rng: random.Rng) -> Duration {
 fn duration_of(minutes: F64) -> Duration {
   claim is_as_written(result, minutes)
 
-  // The timetable relies on this, to tell a discarded build from the one that takes its place.
+  // The timetable relies on this, to tell a discarded build from the one that replaces it.
   claim result >= 1us
 
   // With its spread, a run of a stage of a million minutes may take nearly two million.

@@ -1,5 +1,5 @@
 import ./merge_queue { Build }
-import ./pipeline { Run, Stage }
+import ./pipeline { Course, Stage }
 import ./usage { Fate, Usage }
 import ./workload { Change }
 
@@ -71,7 +71,7 @@ fn distinct_forecast() -> Forecast {
     (Fate.canceled, 1100, 3m),
     (Fate.unsettled, 1, 12m),
   ] {
-    run = Run { duration, outcome: :passed }
+    course = Course { duration, outcome: :passed }
     build = Build {
       base: proof_only([]),
       base_fault: none,
@@ -80,7 +80,7 @@ fn distinct_forecast() -> Forecast {
       end: 1,
       fault: none,
       started: 0s,
-      run,
+      course,
     }
 
     for _ in 0..builds { spent.charge(fate, build, now: duration) }

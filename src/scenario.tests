@@ -74,9 +74,9 @@ test "what's left out has the README's default" {
 // Reads a stage with these minutes, and has a fault fail it three times.
 fn expect_each_run_takes(minutes: Str, time: Duration) {
   stages = parse(smallest.replace("9", minutes)).stages
-  run = pipeline.run(stages, fault: 0, luck: 1, rerun_limit: 2)
-  expect (minutes, run.duration) == (minutes, 3 * time)
-  expect run.reruns.map(rerun => (rerun.starts, rerun.ends))
+  course = pipeline.draw_course(stages, fault: 0, luck: 1, rerun_limit: 2)
+  expect (minutes, course.duration) == (minutes, 3 * time)
+  expect course.reruns.map(rerun => (rerun.starts, rerun.ends))
     == [(time, 2 * time), (2 * time, 3 * time)]
 }
 

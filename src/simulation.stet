@@ -184,9 +184,10 @@ fn Simulation.start_builds(edit self, world: World) {
     // attempts go on counting when it comes back, or it would meet the same flake again.
     last = @queue.line[end - 1]
     luck = @queue.changes[last].luck
-    run = pipeline.run(world.stages, @queue.next_fault(end), luck, @attempts[last], @rerun_limit)
+    fault = @queue.next_fault(end)
+    course = pipeline.draw_course(world.stages, fault, luck, @attempts[last], @rerun_limit)
     @attempts[last] += 1
-    @queue.start(end, @now, run)
+    @queue.start(end, @now, course)
     @timetable.add_newest(@queue)
   }
 }

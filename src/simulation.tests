@@ -159,11 +159,12 @@ const flaky_then_slow: List<Stage> = [
 fn good_change(arrived: Duration, flakes: Size, rerun_limit: RerunLimit = 0) -> Change {
   var luck: u64 = 0
   loop {
-    runs = List.filled_by(flakes + 1, attempt => {
-      pipeline.run(flaky_then_slow, none, luck, attempt, rerun_limit)
+    courses = List.filled_by(flakes + 1, attempt => {
+      pipeline.draw_course(flaky_then_slow, none, luck, attempt, rerun_limit)
     })
 
-    if runs.find_where(run => run.passes()) == flakes and runs[flakes].reruns.is_empty() {
+    if courses.find_where(course => course.passes()) == flakes
+        and courses[flakes].reruns.is_empty() {
       return Change { arrived, luck }
     }
 

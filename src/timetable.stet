@@ -1,15 +1,16 @@
 // When a queue's running builds finish, so that finding the next doesn't mean looking at them all.
 import ./merge_queue { Queue }
 
-// `place` counts the settled builds too, so it stays the same as the stack sinks.
-type Entry { finishes: Duration, place: Int, started: Duration }
+// A build's number is its position plus the settled builds, so it stays the same as the stack
+// sinks.
+type Entry { finishes: Duration, number: Int, started: Duration }
 
 // Builds that finish together do so from the bottom up.
-fn is_sooner(a: Entry, b: Entry) -> Bool { (a.finishes, a.place) < (b.finishes, b.place) }
+fn is_sooner(a: Entry, b: Entry) -> Bool { (a.finishes, a.number) < (b.finishes, b.number) }
 
-// A build that has taken a discarded one's place started later than it did.
+// A build that has replaced a discarded one started later than it did.
 fn Entry.is_discarded(self, queue: Queue) -> Bool {
-  queue.builds.get(@place - queue.settled_builds)?.started != @started
+  queue.builds.get(@number - queue.settled_builds)?.started != @started
 }
 
 // A discarded build's entry may linger, but never as the soonest.
@@ -23,8 +24,8 @@ pub fn Timetable.next_finish(self) -> Duration? { @entries.peek()?.finishes }
 pub fn Timetable.add_newest(edit self, queue: Queue) {
   position = queue.builds.size - 1
   build = queue.builds[position]
-  place = queue.settled_builds + position
-  @entries.push(Entry { finishes: build.finishes(), place, started: build.started }, is_sooner)
+  number = queue.settled_builds + position
+  @entries.push(Entry { finishes: build.finishes(), number, started: build.started }, is_sooner)
 }
 
 // Removes the next build if it finishes by `now`, and returns its position in the queue.
@@ -32,7 +33,7 @@ pub fn Timetable.take_due(edit self, queue: Queue, now: Duration) -> Size? {
   if try @next_finish() > now { return none }
 
   entry = try @entries.pop(is_sooner)
-  entry.place - queue.settled_builds
+  entry.number - queue.settled_builds
 }
 
 // This has to follow each build's finish.

@@ -26,11 +26,11 @@ pub fn Usage.new() -> Usage { Usage { by_fate: List.filled(Fate.all.size, Total 
 
 // A build that's still running is charged only for the time up to now.
 pub fn Usage.charge(edit self, fate: Fate, build: Build, now: Duration) {
-  time = if build.state is :running { now - build.started } else { build.run.duration }
+  time = if build.state is :running { now - build.started } else { build.course.duration }
   edit total = @by_fate[Int(fate)]
   total.builds += 1
   total.micros += time.micros()
-  @rerunning_micros += build.run.time_rerunning(time).micros()
+  @rerunning_micros += build.course.time_rerunning(time).micros()
 }
 
 pub fn Usage.builds(self, fate: Fate) -> Int { @by_fate[Int(fate)].builds }

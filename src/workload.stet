@@ -9,7 +9,7 @@ pub type Hours = Int where 1 <= it <= 24_000_000
 
 pub type Rate = F64 where 0.0 <= it, "can't be negative"
 
-// A stretch of time in which changes arrive at random, at a steady average rate.
+// A span of time in which changes arrive at random, at a steady average rate.
 pub data Period is Json { hours: Hours = 24, per_hour: Rate }
 
 // The periods follow one another, and then repeat.
