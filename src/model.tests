@@ -4,9 +4,9 @@ import random
 import ./pipeline { RerunLimit, Stage }
 import ./returns { ResubmitFrom, ResubmitWait }
 import ./simulation { World }
+import ./small_worlds { Few, small_world }
 import ./strategy { Strategy }
 import ./usage { Fate }
-import ./workload { Change }
 
 type Job {
   group: List<Int>,
@@ -169,34 +169,6 @@ fn time_of_run(stage: Stage, draw: F64) -> Duration {
   ((minutes * 60e6).round().to_int() else panic("stages are short")) * 1us
 }
 
-type Few = Int where 1 <= it <= 6
-
-// Changes arrive and stages end on whole beats, so without a spread, events often tie. A beat's
-// minutes have up to six decimals.
-fn small_world(
-  seed: Int,
-  pace: Few,
-  is_flaky: Bool,
-  has_spread: Bool,
-  beat: Duration = 1m,
-) -> World {
-  var rng = random.new(seed), changes = List<Change>(), arrived = 0s
-  for _ in 0..30 {
-    arrived += rng.below(pace + 1) * beat
-    fault: Size? = if rng.chance(0.15) { rng.below(3) } else { none }
-    changes.push(Change { arrived, fault, luck: rng.next() })
-  }
-
-  stages = [1, 2, 4].map(beats => F64.from_decimal(beats * beat / 60us, -6)).map(minutes => Stage {
-    minutes,
-    spread_minutes: if has_spread { minutes * 0.9 } else { 0.0 },
-    flake_chance: if is_flaky { 0.1 } else { 0.0 },
-    can_rerun: rng.chance(0.7),
-  })
-
-  World { changes, stages, ends: arrived + rng.below(120) * beat }
-}
-
 test "the simulation matches the model" (
   seed: Int,
   pace: Few,
@@ -235,51 +207,4 @@ test "the simulation matches the model" (
       expect forecast.usage.hours(fate) == F64(micros.sum()) / 3600e6
     }
   }
-}
-
-test "without flakes, no good change is rejected" (
-  seed: Int,
-  pace: Few,
-  has_spread: Bool,
-  chosen: Strategy,
-  machines: Few,
-) {
-  expect simulation.play(
-    small_world(seed, pace, false, has_spread),
-    chosen,
-    machines,
-  ).wrongly_rejected == 0
-}
-
-test "batches of one, and speculation on one machine, are serial testing" (seed: Int, pace: Few) {
-  world = small_world(seed, pace, true, true)
-  serial = simulation.play(world, :serial, 1)
-  expect simulation.play(world, :batched(1), 4) == serial
-  expect simulation.play(world, :speculative, 1) == serial
-}
-
-test "serial testing is the same whichever moment starts the wait" (
-  seed: Int,
-  pace: Few,
-  has_spread: Bool,
-  rerun_limit: RerunLimit,
-  away: Few,
-) {
-  world = small_world(seed, pace, true, has_spread)
-  forecasts = [ResubmitFrom.failure, :rejection].map(from => {
-    resubmit_wait = ResubmitWait { length: away * 1m, from }
-    simulation.play(World { ..world, resubmit_wait }, :serial, 1, rerun_limit)
-  })
-
-  expect forecasts[0] == forecasts[1]
-}
-
-test "serial testing waits as long as queueing theory says" {
-  stages: List<Stage> = [Stage { minutes: 10.0 }]
-  changes = workload.invent([workload.Period { per_hour: 3.0 }], stages, 1000, 1)
-  times = simulation.play(World { changes, stages, ends: 1000 * 24h }, :serial, 1).times_to_land
-
-  // An M/D/1 queue that's busy half the time adds half a build's time, on average.
-  mean_minutes = times.sum(time => time.float_seconds()) / 60.0 / F64(times.size)
-  expect (mean_minutes - 15.0).abs() < 0.3
 }
