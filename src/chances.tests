@@ -1,14 +1,14 @@
 // Checks that whole forecasts, made from a scenario's text, follow the chances that it gives. The
 // seeds are fixed, and each margin is four standard deviations.
+import ./draft { Draft }
 import ./report { Row }
 import ./scenario
+import ./strategy { BatchSize }
 
-// Serial, batches of 4 and speculative, in that order.
-fn rows_for(per_hour: Int, stages: Str, days: Int, seed: Int) -> List<Row> {
-  team = scenario.parse(
-    `{"machines": [4], "arrivals": [{"per_hour": ` + "{per_hour}" + `}], "stages": ` + stages + "}"
-  )
-  scenario.compare(team.invent_world(days, seed), team.machines, 4)
+// Serial, batched and speculative, in that order, with four machines.
+fn rows_for(draft: Draft, days: Int, seed: Int, batch_size: BatchSize = 4) -> List<Row> {
+  team = scenario.parse(Draft { ..draft, machines: "[4]" }.json())
+  scenario.compare(team.invent_world(days, seed), team.machines, batch_size, team.reruns)
 }
 
 // How many standard deviations a count is from what that many independent trials would give.
@@ -21,7 +21,8 @@ const two_stages =
     + `{"minutes": 6, "spread_minutes": 3, "fault_chance": 0.1, "flake_chance": 0.2}]`
 
 test "changes are rejected at the scenario's rates of faults and flakes" {
-  for row in rows_for(4, two_stages, 200, each(1, 2, 3)) {
+  draft = Draft { arrivals: `[{"per_hour": 4}]`, stages: two_stages }
+  for row in rows_for(draft, days: 200, seed: each(1, 2, 3)) {
     forecast = row.forecast
     good = forecast.landed + forecast.wrongly_rejected
     decided = good + forecast.rightly_rejected
@@ -39,7 +40,8 @@ const coin_toss = `[{"minutes": 10, "flake_chance": 0.5}]`
 
 test "a good change in a full batch of four is lost only to three flakes in a row" {
   // Changes come much faster than they're built, so the batches are full.
-  forecast = rows_for(40, coin_toss, 200, each(1, 2, 3))[1].forecast
+  draft = Draft { arrivals: `[{"per_hour": 40}]`, stages: coin_toss }
+  forecast = rows_for(draft, days: 200, seed: each(1, 2, 3))[1].forecast
   batches = F64(forecast.landed + forecast.wrongly_rejected) / 4.0
   expect batches > 9000.0
 
@@ -51,8 +53,9 @@ test "a good change in a full batch of four is lost only to three flakes in a ro
 // If changes shared their flakes, forecasts would differ by more than this. If seeds did, they'd
 // differ by less.
 test "wrong rejections vary from seed to seed as independent flakes would" {
+  draft = Draft { arrivals: `[{"per_hour": 2}]`, stages: coin_toss }
   squares = List.filled_by(400, seed => {
-    forecast = rows_for(2, coin_toss, 2, seed)[0].forecast
+    forecast = rows_for(draft, days: 2, seed: seed)[0].forecast
     deviations(forecast.wrongly_rejected, forecast.landed + forecast.wrongly_rejected, 0.5).powi(2)
   })
 
@@ -61,12 +64,14 @@ test "wrong rejections vary from seed to seed as independent flakes would" {
 }
 
 test "a good change comes back as often as all its stage's runs flake" {
-  team = scenario.parse(
-    `{"machines": [4], "arrivals": [{"per_hour": 2}], "resubmit_minutes": 30, "stages": `
-      + coin_toss
-      + "}"
-  )
-  for row in scenario.compare(team.invent_world(200, each(1, 2, 3)), team.machines, 1, [0, 1, 3]) {
+  draft = Draft {
+    arrivals: `[{"per_hour": 2}]`,
+    stages: coin_toss,
+    reruns: "[0, 1, 3]",
+    resubmit_minutes: "30",
+  }
+
+  for row in rows_for(draft, days: 200, seed: each(1, 2, 3), batch_size: 1) {
     forecast = row.forecast
     rejections = forecast.resubmissions + forecast.wrongly_rejected
     chance = 0.5.powi(1 + (row.rerun_limit else 0))

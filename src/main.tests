@@ -59,7 +59,7 @@ test "options set the days and the batch size" with scenarios {
 
 test "with no arrivals, there are no percentiles" with scenarios {
   with_tool(() => {
-    lines = run_command("-", input: team.replace(": 2}", ": 0}")).stdout
+    lines = run_command("-", input: team.replace(`"per_hour": 2`, `"per_hour": 0`)).stdout
       .lines()
       .map(line => line.words().list().join(" "))
     expect lines[0] == "0 changes in 90 days, 0 with a real fault"
@@ -71,7 +71,7 @@ test "bad input is refused, with its reason" with scenarios {
   with_tool(() => {
     expect run_command("x") == refusal(`"x": no such file or folder`)
     expect run_command("missing.json") == refusal(`"missing.json": no such file or folder`)
-    expect run_command("-", input: team.replace("0.1", "10"))
+    expect run_command("-", input: team.replace(`"flake_chance": 0.1`, `"flake_chance": 10`))
       == refusal(`"stages[0].flake_chance": must be a chance from 0 to 1`)
     expect run_command("-", input: "").exit_code == 2
     expect run_command("team.json --days 0").exit_code == 2

@@ -1,41 +1,58 @@
 import random
+import ./draft { Draft }
 import ./workload { Period }
 
-const smallest = `{"arrivals": [{"per_hour": 2}], "stages": [{"minutes": 9}], "machines": [3, 5]}`
+const smallest: Text = Draft {}.json()
 
-// Where the scenario is refused after this edit.
-fn refused_at(from: Str, to: Str) -> Text? {
-  _ = parse(smallest.replace(from, to)) catch e { return e.path }
+// Where the scenario is refused, or none if it's accepted.
+fn refused_at(draft: Draft) -> Text? {
+  _ = parse(draft.json()) catch e { return e.path }
   none
 }
 
-expect refused_at("2", "0") is none
-expect refused_at("2", "-1") == "arrivals[0].per_hour"
-expect refused_at("2", `"Infinity"`) == "arrivals[0].per_hour"
-expect refused_at("2", `2, "hours": 0`) == "arrivals[0].hours"
-expect refused_at(`{"per_hour": 2}`, "") == "arrivals"
-expect refused_at("9", "0") == "stages[0].minutes"
-expect refused_at("9", `9, "spread_minutes": 9`) == "stages[0]"
-expect refused_at("9", `9, "spread_minutes": -1`) == "stages[0]"
-expect refused_at("9", `9, "fault_chance": 5`) == "stages[0].fault_chance"
-expect refused_at("9", `9, "flake_chance": -0.1`) == "stages[0].flake_chance"
-expect refused_at("9", `9, "flaky_chance": 0.1`) == "stages[0].flaky_chance"
-expect refused_at(`{"minutes": 9}`, "") == "stages"
-expect refused_at("5", "0") == "machines[1]"
-expect refused_at("3, 5", "") == "machines"
+test "there's at least one period, and each has a rate and a length" {
+  expect refused_at(Draft { arrivals: `[{"per_hour": 0}]` }) is none
+  expect refused_at(Draft { arrivals: `[{"per_hour": -1}]` }) == "arrivals[0].per_hour"
+  expect refused_at(Draft { arrivals: `[{"per_hour": "Infinity"}]` }) == "arrivals[0].per_hour"
+  expect refused_at(Draft { arrivals: `[{"per_hour": 2, "hours": 0}]` }) == "arrivals[0].hours"
+  expect refused_at(Draft { arrivals: "[]" }) == "arrivals"
+}
 
-expect refused_at("5]", `5], "reruns": [10, 0, 0]`) is none
-expect refused_at("5]", `5], "reruns": ` + each("[]", "2", "null")) == "reruns"
-expect refused_at("5]", `5], "reruns": ` + each("[-1]", "[11]", "[1.5]", `["1"]`)) == "reruns[0]"
-expect refused_at("9", `9, "can_rerun": ` + each("0", `"no"`, "null")) == "stages[0].can_rerun"
-expect refused_at("5]", `5], "resubmit_minutes": ` + each("1", "1000000000")) is none
+// Its one stage takes 9 minutes, and has this other field.
+fn stage_with(field: Str) -> Draft { Draft { stages: `[{"minutes": 9, ` + field + `}]` } }
 
-expect refused_at("5]", `5], "resubmit_minutes": ` + each("0", "1000000001", "1.5", `"1"`, "null"))
-  == "resubmit_minutes"
+test "there's at least one stage, and each of its fields is checked" {
+  expect refused_at(Draft { stages: "[]" }) == "stages"
+  expect refused_at(Draft { stages: `[{"minutes": 0}]` }) == "stages[0].minutes"
+  expect refused_at(stage_with(`"spread_minutes": 9`)) == "stages[0]"
+  expect refused_at(stage_with(`"spread_minutes": -1`)) == "stages[0]"
+  expect refused_at(stage_with(`"fault_chance": 5`)) == "stages[0].fault_chance"
+  expect refused_at(stage_with(`"flake_chance": -0.1`)) == "stages[0].flake_chance"
+  expect refused_at(stage_with(`"flaky_chance": 0.1`)) == "stages[0].flaky_chance"
+  expect refused_at(stage_with(`"can_rerun": ` + each("0", `"no"`, "null")))
+    == "stages[0].can_rerun"
+}
+
+test "there's at least one machine count, and none is 0" {
+  expect refused_at(Draft { machines: "[3, 0]" }) == "machines[1]"
+  expect refused_at(Draft { machines: "[]" }) == "machines"
+}
+
+test "reruns lists whole numbers from 0 to 10" {
+  expect refused_at(Draft { reruns: "[10, 0, 0]" }) is none
+  expect refused_at(Draft { reruns: each("[]", "2", "null") }) == "reruns"
+  expect refused_at(Draft { reruns: each("[-1]", "[11]", "[1.5]", `["1"]`) }) == "reruns[0]"
+}
+
+test "resubmit_minutes is a whole number from 1 to a billion" {
+  expect refused_at(Draft { resubmit_minutes: each("1", "1000000000") }) is none
+  bad = each("0", "1000000001", "1.5", `"1"`, "null")
+  expect refused_at(Draft { resubmit_minutes: bad }) == "resubmit_minutes"
+}
 
 test "resubmit_from is one of two words" {
-  start = `5], "resubmit_minutes": 60, "resubmit_from": `
-  expect refused_at("5]", start + each(`"rejection"`, `"failure"`)) is none
+  good = each(`"rejection"`, `"failure"`)
+  expect refused_at(Draft { resubmit_minutes: "60", resubmit_from: good }) is none
   bad = each(
     `"Failure"`,
     `""`,
@@ -46,10 +63,11 @@ test "resubmit_from is one of two words" {
     `{"failure": null}`,
     `{"failure": []}`,
   )
-  expect refused_at("5]", start + bad) == "resubmit_from"
+  expect refused_at(Draft { resubmit_minutes: "60", resubmit_from: bad }) == "resubmit_from"
 }
 
-expect parse(smallest.replace("2", "1e300")).invent_world(1, 1) fails TooManyChanges {}
+expect parse(Draft { arrivals: `[{"per_hour": 1e300}]` }.json())
+  .invent_world(1, 1) fails TooManyChanges {}
 
 // The first period fills both days, so the second counts toward the limit but makes no changes.
 fn world_with_peak(per_hour: Int) -> World {
@@ -73,7 +91,7 @@ test "what's left out has the README's default" {
 
 // Reads a stage with these minutes, and has a fault fail it three times.
 fn expect_each_run_takes(minutes: Str, time: Duration) {
-  stages = parse(smallest.replace("9", minutes)).stages
+  stages = parse(Draft { stages: `[{"minutes": ` + minutes + `}]` }.json()).stages
   course = pipeline.draw_course(stages, fault: 0, luck: 1, rerun_limit: 2)
   expect (minutes, course.duration) == (minutes, 3 * time)
   expect course.reruns.map(rerun => (rerun.starts, rerun.ends))
@@ -106,12 +124,16 @@ test "whole minutes are exact up to the longest stage" (seed: Int) {
 }
 
 test "reruns and returns leave the invented changes alone" (seed: Int) {
-  plain = smallest.replace("9", `9, "fault_chance": 0.3`)
-  edited = plain
-    .replace("9", `9, "can_rerun": false`)
-    .replace("5]", `5], "reruns": [2], "resubmit_minutes": 60`)
-    .replace("60", each("60", `60, "resubmit_from": "failure"`))
-  expect parse(edited).invent_world(2, seed).changes == parse(plain).invent_world(2, seed).changes
+  plain = Draft { stages: `[{"minutes": 9, "fault_chance": 0.3}]` }
+  edited = Draft {
+    stages: `[{"minutes": 9, "fault_chance": 0.3, "can_rerun": false}]`,
+    reruns: "[2]",
+    resubmit_minutes: "60",
+    resubmit_from: each(none, `"failure"`),
+  }
+
+  expect parse(edited.json()).invent_world(2, seed).changes
+    == parse(plain.json()).invent_world(2, seed).changes
 }
 
 test "each strategy is played on each machine count, with all the changes" (seed: Int) {
@@ -135,7 +157,8 @@ test "a build that's too long for the clock is still running at the end" {
 }
 
 test "the most machines and the largest batches act as just enough would" (seed: Int) {
-  team = parse(smallest.replace("9", `90, "fault_chance": 0.1, "flake_chance": 0.1`))
+  draft = Draft { stages: `[{"minutes": 90, "fault_chance": 0.1, "flake_chance": 0.1}]` }
+  team = parse(draft.json())
   world = team.invent_world(1, seed)
   enough = max(world.changes.size, 1)
   expect compare(world, [Int.max_value()], Int.max_value()).map(row => row.forecast)
