@@ -154,9 +154,8 @@ fn Simulation.settle_builds(edit self) {
     @planner.observe(build)
     @usage.charge(fate, build, @now)
     if fate is :flaked { @returns.schedule(failed: build.finishes(), rejected: @now) }
+    record_landings(edit @times_to_land, @queue, @now)
   }
-
-  record_landings(edit @times_to_land, @queue, @now)
 }
 
 // Adds a time to land for each change that has just landed.
