@@ -41,11 +41,6 @@ so try more days or other seeds before you trust a small difference.
 
 It exits with 2 for a bad scenario or option, and with 3 if its report couldn't be written.
 
-Its time follows the number of changes and builds. Ten million of the example's changes take about 4
-seconds and 1 GB for three rows, and 75 MB for each other row. Each return of a change takes 16 bytes
-while its row is played. Speculating on a backlog with thousands of machines can cancel billions of
-builds, which takes minutes or more.
-
 ## The scenario
 Copy [examples/team.json](examples/team.json), or pass `-` to read standard input. An unknown name
 is an error. Chances go from 0 to 1.
@@ -108,6 +103,19 @@ or of a build that's later discarded, starts no wait. The serial rows are the sa
   reruns are wasted if the build is.
 - **Rerunning**, shown with `reruns`, is the part of `hours` that went to second and later runs of
   stages, whatever came of the build. A canceled or unfinished build counts what it had spent.
+
+## Time and memory
+A forecast's time follows the number of changes and builds, and nothing is printed until it's done.
+Ten million of the example's changes take about 4 seconds and 1 GB for three rows, and 75 MB for each
+other row. Two kinds of scenario can cost far more than their number of changes suggests:
+
+- **Returns take memory, and there's no limit on their number.** Each takes 16 bytes while its row is
+  played. With a stage of 0.001 minutes that always flakes and a `resubmit_minutes` of 1, some 4,300
+  changes come back 115 million times, and take 1.7 GB.
+- **Speculating on a backlog can be slow.** Speculation has no limit on its depth, so one failure may
+  cancel a build on every other machine. With the example's stages, 60 changes an hour and 100,000
+  machines, 30 days cancel some 800 million builds and take most of a minute. More days can take
+  minutes or longer.
 
 ## What's proved, and what's only tested
 These are proved of the queue that all the strategies use:
