@@ -1,10 +1,20 @@
 # Merge Queue Forecast
 
-Plays the same invented changes through serial, batched and speculative testing, and shows how long
-they take to land, how many good ones are rejected, and how many machine hours are wasted.
+This command is for a release team whose changes wait hours to land, and which has to decide how its
+merge queue should test them, and how many build machines to pay for.
+
+You describe how often changes arrive, the stages of a build, and how often those find a real fault
+or flake, which is to fail for no reason. The command invents changes to match, and plays the same
+ones through serial, batched and speculative testing. It shows how long they take to land, how many
+good ones are rejected, and how many machine hours are wasted.
+
+## Running a forecast
+From the project's top folder, build the command and give it the example scenario:
 
     stet build
     tmp/main examples/team.json
+
+It prints this report:
 
 ```
 3,546 changes in 90 days, 208 with a real fault
@@ -34,21 +44,27 @@ speculative          2   3,781       235  1777.2h  126.1h       54.1h     0.0h  
 speculative          4   4,030       484  1823.0h  173.2h      100.2h     0.0h     73.0h
 ```
 
-The options are `--days` (90), `--batch-size` (8) and `--seed` (1). A forecast is one random sample,
-so try more days or other seeds before you trust a small difference.
+For this team, speculating on four machines cuts the median time to land (p50) from 4h35m to about
+half an hour. It costs about 100 more machine hours than serial testing over the 90 days. Batches
+are slower than that, but reject the fewest good changes.
+
+You can set the days to simulate with `--days` (90 by default), the most changes in a batch with
+`--batch-size` (8), and the random seed with `--seed` (1). A forecast is one random sample, so try
+more days or other seeds before you trust a small difference:
 
     tmp/main examples/team.json --days 365 --batch-size 4 --seed 2
 
-It exits with 2 for a bad scenario or option, and with 3 if its report couldn't be written.
+The command exits with 2 for a bad scenario or option, and with 3 if its report couldn't be written.
 
 ## The scenario
-Copy [examples/team.json](examples/team.json), or pass `-` to read standard input. An unknown name
-is an error. Chances go from 0 to 1.
+A scenario is a JSON file. To write your own, start from [examples/team.json](examples/team.json).
+Pass `-` as the file's name to read it from standard input. An unknown field is an error, and chances
+go from 0 to 1. The table gives a field's default in parentheses.
 
 | Field | Meaning |
 |-|-|
 | `arrivals` | Periods that follow one another and then repeat, such as a day's or a week's |
-| `arrivals[].hours` | The period's length in whole hours (24 if left out) |
+| `arrivals[].hours` | The period's length in whole hours (24) |
 | `arrivals[].per_hour` | The average number of changes an hour, which arrive at random |
 | `stages` | What a build runs, in turn, on one machine. Each may have a `name` |
 | `stages[].minutes` | The stage's average time |
@@ -73,7 +89,7 @@ Every run takes at least a microsecond.
   halved until each part passes or is a single change. Spare machines build later parts on top of
   earlier ones. The next batch begins when all of this one is decided.
 - **Speculative** builds each change on top of those ahead of it, as soon as a machine is free. When
-  a build fails, those stacked on it are discarded, and start again without its change.
+  a build fails, those stacked on it are discarded at once, and start again without its change.
 
 ## Reruns and coming back
 With `reruns`, each strategy and machine count has a row for each limit. A stage that fails runs
@@ -118,7 +134,12 @@ other row. Two kinds of scenario can cost far more than their number of changes 
   minutes or longer.
 
 ## What's proved, and what's only tested
-These are proved of the queue that all the strategies use:
+In short, the queue's rules and the counts of changes are proved. When things happen is only tested,
+and so are the times and machine hours in the report. To check both, run `stet prove --thorough` and
+then `stet test --thorough --scripts`.
+
+### Proved
+**The queue,** which all the strategies use, keeps these rules:
 - A change lands only after a passing build of exactly the resulting set of changes.
 - No build in the queue contains a rejected change while it's away. So once back, it can only land
   by a new build.
@@ -130,12 +151,9 @@ These are proved of the queue that all the strategies use:
 - A change is rejected only after a failed build of just the landed changes and itself.
 - A good change is rejected only if its own build flaked, and never for another change's fault.
 
-Those rules rely on each new build having a free machine, and adding only waiting changes. That's
-checked whenever a build starts, and the program would stop if it weren't so.
-
-These are proved of whole forecasts:
+**A whole forecast** keeps these:
 - Every row is played on the same changes, and is given the strategy, machine count and limit on
-  reruns that it names. That it then follows those three is only tested.
+  reruns that it names.
 - The landed, rejected and waiting add up to all the changes.
 - The number rightly rejected is at most the number of faulty changes, and falls short of it by no
   more than the number waiting.
@@ -143,34 +161,37 @@ These are proved of whole forecasts:
 - No change comes back in a forecast that has no wait to resubmit.
 - There are as many times to land as landed changes.
 
-The rules about all the changes, or all the faulty ones, assume that they arrive by the last day's
-end. That invented changes do is only tested.
-
-It's also proved that a build records no more reruns of a stage than its limit, and none of a stage
-that can't be rerun. That its time and result come from just those runs is only tested. The compiler
-keeps the program from using the clock, or any randomness that isn't seeded.
-
-These are proved of the time that's drawn for one run of a stage:
-- With no spread, it's exactly the stage's minutes, for up to a million with up to six decimals.
-- It's at least a microsecond.
+**The runs of a stage** keep these:
+- A build records no more reruns of a stage than its limit, and none of a stage that can't be rerun.
+- With no spread, the time that's drawn for a run is exactly the stage's minutes, for up to a million
+  with up to six decimals.
+- The time that's drawn for a run is at least a microsecond.
 - Putting up to two million drawn minutes on the clock changes them by at most a microsecond.
 
-Reading the minutes from the scenario, drawing within a spread, and adding up a build's runs are only
-tested.
+The compiler also keeps the program from using the real clock, or any randomness that isn't seeded.
 
-The proofs don't say whether or when a waiting change is decided, or a wrongly rejected one comes
-back. So the waits that `resubmit_minutes` and `resubmit_from` set are only tested. Nor do the proofs
-cover how the figures are printed, or rule out a crash or a run that never ends.
+### Where the proofs stop
+- The queue's rules rely on each new build having a free machine, and adding only waiting changes.
+  That's checked whenever a build starts, and the program would stop if it weren't so.
+- The rules about all the changes, or all the faulty ones, assume that they arrive by the last day's
+  end.
+- The proofs don't say whether or when a waiting change is decided, or a wrongly rejected one comes
+  back.
+- They don't rule out a crash, or a forecast that never ends.
 
-The rest is only tested:
+### Only tested
+Everything else is only tested, in these ways:
 
 | What | How |
 |-|-|
-| The order of events, the machines in use, the splitting of batches, the stage at which a build fails, reruns, returns, the times and the machine hours | Against a slow model and cases worked by hand, and serial waits against queueing theory |
+| That a row follows its strategy, machine count and limit on reruns. This covers the order of events, the machines in use, the splitting of batches, the times and the machine hours | Against a slow model and cases worked by hand, and serial waits against queueing theory |
+| That a build's time and result come from just its runs, the stage at which it fails, and drawing a time within a spread | Against the slow model, cases worked by hand and expected counts |
+| That wrongly rejected changes come back, after the wait that `resubmit_minutes` and `resubmit_from` set | Against the slow model and cases worked by hand |
 | That times with decimals stay exact from the scenario's text to a build's end, and that events which they put at one instant keep their order | On generated times with one to six decimals, and against the slow model, which works from their digits |
 | That the serial rows are the same with either `resubmit_from` | By playing generated changes both ways |
+| That invented changes arrive by the last day's end | On generated seeds and periods |
 | The rates of arrivals, faults and flakes, and that flakes are independent between changes, attempts, reruns and seeds | Against expected counts and spreads, on fixed seeds, both alone and in whole forecasts |
-| The percentiles, and the figure in each column | Against the definition, and reports worked by hand |
+| The percentiles, and how the figure in each column is printed | Against the definition, and reports worked by hand |
 | Reading the scenario and options, with their defaults and limits | By examples. One runs the command for the report above, and compares the two |
 | That the same input gives the same forecast | By running it twice, on up to a million changes |
 | That its time follows the number of changes and builds | By timing it with up to 50,000 machines, batches of up to a million, and millions of returns |
