@@ -47,10 +47,13 @@ pub type Queue {
   pub readonly line: List<Int> = [],        // the change in each place, decided or not
   pub readonly landed: List<Int> = [],
   pub readonly rightly_rejected: List<Int> = [],
-  pub readonly wrongly_rejected: Deque<Int> = Deque(),  // in the order of their rejection
-  pub readonly first_waiting: Size = 0,                 // the first place that isn't decided
-  pub readonly builds: Deque<Build> = Deque(),          // bottom first
-  pub readonly settled_builds: Int = 0,                 // how many have left from the bottom
+
+  // These are in the order of their rejection, which pairs them off with `Returns.times`.
+  pub readonly wrongly_rejected: Deque<Int> = Deque(),
+
+  pub readonly first_waiting: Size = 0,         // the first place that isn't decided
+  pub readonly builds: Deque<Build> = Deque(),  // bottom first
+  pub readonly settled_builds: Int = 0,         // how many have left from the bottom
   pub readonly busy_machines: Size = 0,
   stretches: Stretches = Stretches(),  // to find the line's faults quickly
 }
@@ -325,6 +328,7 @@ proof fn are_not_rejected(queue: Queue, first: Int, end: Int) {
   require queue.first_waiting <= first <= end <= queue.line.size
   claim every id in queue.line[first..end] { not queue.rejected().has(id) }
 
+  // Each is counted once among the waiting, which leaves no count for the rejected.
   prove every place in first..end { queue.rejected().count_of(queue.line[place]) == 0 }
 }
 
