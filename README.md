@@ -134,9 +134,9 @@ other row. Two kinds of scenario can cost far more than their number of changes 
   minutes or longer.
 
 ## What's proved, and what's only tested
-In short, the queue's rules and the counts of changes are proved. When things happen is only tested,
-and so are the times and machine hours in the report. To check both, run `stet prove --thorough` and
-then `stet test --thorough --scripts`.
+In short, it's proved that the queue keeps its rules, and that the counts of changes add up. When
+things happen is only tested, and so are the report's figures. To check both, run
+`stet prove --thorough` and then `stet test --thorough --scripts`.
 
 ### Proved
 **The queue,** which all the strategies use, keeps these rules:
